@@ -1,0 +1,3 @@
+module fieldaudit
+
+go 1.24

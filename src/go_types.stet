@@ -1,0 +1,40 @@
+// Go's types, as far as JSON encoding depends on them. The loader fills these in.
+
+pub type TypeId = distinct Int
+pub type FieldId = distinct Int
+
+// Types refer to each other by id, since they can be recursive. Aliases are resolved, and structs
+// that Go counts as identical have the same id.
+pub data Graph { types: List<GoType>, fields: List<Field> }
+
+pub data GoType { name: Text, shape: Shape }
+
+pub type Shape =
+  | scalar
+  | pointer(TypeId)
+  | slice(TypeId)
+  | array(TypeId)
+  | map(key: TypeId, value: TypeId)
+  | struct(List<FieldId>)
+  | opaque(Opacity)
+
+// Why a type's declaration doesn't tell what its JSON is.
+pub type Opacity =
+  | interface
+  | unsupported  // A channel, a function, a complex number or an unsafe.Pointer.
+
+pub data Field {
+  name: Text,
+  type_id: TypeId,
+  tag: Tag,
+  is_exported: Bool,
+  is_embedded: Bool,
+  position: Text,  // As in feed/permit.go:12.
+}
+
+// What a field's `json` tag says about its name. Options such as omitempty are left out, since the
+// key still appears when the field has a value.
+pub type Tag = unnamed | named(Text) | skipped
+
+pub fn Graph.go_type(self, id: TypeId) -> read GoType { @types[Int(id)] }
+pub fn Graph.field(self, id: FieldId) -> read Field { @fields[Int(id)] }

@@ -1,0 +1,148 @@
+// Package gosource type-checks a module's packages from their source. It finds imports by itself,
+// because the sandbox doesn't let it run the go command.
+package gosource
+
+import (
+	"errors"
+	"fmt"
+	"go/ast"
+	"go/build"
+	"go/parser"
+	"go/token"
+	"go/types"
+	"io/fs"
+	"os"
+	"path"
+	"path/filepath"
+	"regexp"
+	"strings"
+)
+
+// A Module loads packages as they're asked for, and each only once.
+type Module struct {
+	path    string
+	folder  string
+	files   *token.FileSet
+	context build.Context
+	// A package is nil here while it's being checked.
+	packages map[string]*types.Package
+}
+
+var moduleLine = regexp.MustCompile(`(?m)^\s*module[\s(]+"?([^\s"]+?)"?\s*(//.*)?$`)
+
+// Open reads the go.mod in folder.
+func Open(folder string) (*Module, error) {
+	goMod, err := fs.ReadFile(os.DirFS(folder), "go.mod")
+	if err != nil {
+		return nil, err
+	}
+	match := moduleLine.FindSubmatch(goMod)
+	if match == nil {
+		return nil, errors.New("go.mod has no module line")
+	}
+	return &Module{
+		path:     string(match[1]),
+		folder:   folder,
+		files:    token.NewFileSet(),
+		context:  build.Default,
+		packages: map[string]*types.Package{"unsafe": types.Unsafe},
+	}, nil
+}
+
+// Lookup finds a type by its name in a package. The name may have type arguments.
+func (m *Module) Lookup(importPath, name string) (types.Type, error) {
+	pkg, err := m.Import(importPath)
+	if err != nil {
+		return nil, err
+	}
+	found, err := types.Eval(m.files, pkg, token.NoPos, name)
+	if err != nil || !found.IsType() {
+		return nil, fmt.Errorf("%s has no type %s", importPath, name)
+	}
+	if t, ok := found.Type.(generic); ok && t.TypeParams().Len() > t.TypeArgs().Len() {
+		return nil, fmt.Errorf("%s.%s is generic, so give its type arguments", importPath, name)
+	}
+	return found.Type, nil
+}
+
+// A generic is a named type or an alias.
+type generic interface {
+	TypeParams() *types.TypeParamList
+	TypeArgs() *types.TypeList
+}
+
+// Position returns the file and line of a declaration, ignoring //line comments.
+func (m *Module) Position(object types.Object) string {
+	position := m.files.PositionFor(object.Pos(), false)
+	return strings.ToValidUTF8(fmt.Sprintf("%s:%d", position.Filename, position.Line), "\uFFFD")
+}
+
+// Import implements types.Importer.
+func (m *Module) Import(importPath string) (*types.Package, error) {
+	if pkg, isKnown := m.packages[importPath]; isKnown {
+		if pkg == nil {
+			return nil, fmt.Errorf("%s is in an import cycle", importPath)
+		}
+		return pkg, nil
+	}
+	m.packages[importPath] = nil
+
+	source, err := m.locate(importPath)
+	if err != nil {
+		return nil, err
+	}
+	files, err := m.parse(source)
+	if err != nil {
+		return nil, err
+	}
+	config := types.Config{Importer: m, IgnoreFuncBodies: true}
+	pkg, err := config.Check(importPath, m.files, files, nil)
+	if err != nil {
+		return nil, err
+	}
+	m.packages[importPath] = pkg
+	return pkg, nil
+}
+
+// A location is a package's folder. Positions show only the part that's below the root.
+type location struct{ root, below string }
+
+func (l location) folder() string { return filepath.Join(l.root, l.below) }
+
+func (m *Module) locate(importPath string) (location, error) {
+	if !fs.ValidPath(importPath) {
+		return location{}, fmt.Errorf("%q isn't an import path", importPath)
+	}
+	if below, isOwn := strings.CutPrefix(importPath+"/", m.path+"/"); isOwn {
+		if own := (location{m.folder, below}); exists(own.folder()) {
+			return own, nil
+		}
+	}
+	return location{}, fmt.Errorf("%s isn't in the module", importPath)
+}
+
+func exists(name string) bool {
+	_, err := os.Stat(name)
+	return !errors.Is(err, fs.ErrNotExist)
+}
+
+func (m *Module) parse(source location) ([]*ast.File, error) {
+	listing, err := m.context.ImportDir(source.folder(), 0)
+	if err != nil {
+		return nil, err
+	}
+	var files []*ast.File
+	for _, name := range listing.GoFiles {
+		text, err := os.ReadFile(filepath.Join(source.folder(), name))
+		if err != nil {
+			return nil, err
+		}
+		shown := path.Join(source.below, name)
+		file, err := parser.ParseFile(m.files, shown, text, parser.SkipObjectResolution)
+		if err != nil {
+			return nil, err
+		}
+		files = append(files, file)
+	}
+	return files, nil
+}

@@ -1,0 +1,139 @@
+// The Go side of loader.stet, which copies what go/types found into a Graph.
+package main
+
+import (
+	"fmt"
+	"go/types"
+	"reflect"
+	"strings"
+	"unicode"
+
+	"fieldaudit/src/gosource"
+)
+
+func Load(moduleFolder string, names []TypeName) (Loaded, error) {
+	module, err := gosource.Open(moduleFolder)
+	if err != nil {
+		return Loaded{}, err
+	}
+	builder := graphBuilder{module: module, known: map[any][]knownType{}}
+	var roots []Int
+	for _, name := range names {
+		root, err := module.Lookup(name.ImportPath, name.Name)
+		if err != nil {
+			return Loaded{}, err
+		}
+		roots = append(roots, builder.addType(root))
+	}
+	return Loaded{Graph: builder.graph, Roots: roots}, nil
+}
+
+type graphBuilder struct {
+	module *gosource.Module
+	graph  Graph
+	known  map[any][]knownType // By bucketOf.
+}
+
+type knownType struct {
+	goType types.Type
+	id     Int
+}
+
+// bucketOf gives the same key to identical named types, and to identical structs. go/types can
+// make several objects for one instance of a generic type, and they have to share an id.
+func bucketOf(t types.Type) any {
+	switch t := t.(type) {
+	case *types.Named:
+		return t.Origin()
+	case *types.Struct:
+		var names []string
+		for field := range t.Fields() {
+			names = append(names, field.Name())
+		}
+		return strings.Join(names, " ")
+	}
+	return t
+}
+
+func (b *graphBuilder) addType(t types.Type) Int {
+	t = types.Unalias(t)
+	bucket := bucketOf(t)
+	for _, known := range b.known[bucket] {
+		if types.Identical(known.goType, t) {
+			return known.id
+		}
+	}
+
+	// The id is reserved first, since the type's parts may refer back to it.
+	id := len(b.graph.Types)
+	b.known[bucket] = append(b.known[bucket], knownType{t, id})
+	b.graph.Types = append(b.graph.Types, GoType{Name: nameOf(t)})
+	shape := b.shapeOf(t)
+	b.graph.Types[id].Shape = shape
+	return id
+}
+
+func nameOf(t types.Type) string { return types.TypeString(t, (*types.Package).Name) }
+
+func (b *graphBuilder) shapeOf(t types.Type) Shape {
+	switch t := t.Underlying().(type) {
+	case *types.Basic:
+		if t.Kind() == types.UnsafePointer || t.Info()&types.IsComplex != 0 {
+			return ShapeOpaque{OpacityUnsupported}
+		}
+		return ShapeScalar{}
+	case *types.Pointer:
+		return ShapePointer{b.addType(t.Elem())}
+	case *types.Slice:
+		return ShapeSlice{b.addType(t.Elem())}
+	case *types.Array:
+		return ShapeArray{b.addType(t.Elem())}
+	case *types.Map:
+		return ShapeMap{Key: b.addType(t.Key()), Value: b.addType(t.Elem())}
+	case *types.Struct:
+		var fields []Int
+		for i := range t.NumFields() {
+			fields = append(fields, b.addField(t.Field(i), t.Tag(i)))
+		}
+		return ShapeStruct{fields}
+	case *types.Interface:
+		return ShapeOpaque{OpacityInterface}
+	case *types.Chan, *types.Signature:
+		return ShapeOpaque{OpacityUnsupported}
+	}
+	panic(fmt.Sprintf("no value has the type %s", t))
+}
+
+func (b *graphBuilder) addField(field *types.Var, tags string) Int {
+	typeID := b.addType(field.Type())
+	b.graph.Fields = append(b.graph.Fields, Field{
+		Name:       field.Name(),
+		TypeID:     typeID,
+		Tag:        jsonTag(tags),
+		IsExported: field.Exported(),
+		IsEmbedded: field.Embedded(),
+		Position:   b.module.Position(field),
+	})
+	return len(b.graph.Fields) - 1
+}
+
+// jsonTag is on this side because a valid name depends on Go's version of Unicode.
+func jsonTag(tags string) Tag {
+	tag := reflect.StructTag(tags).Get("json")
+	if tag == "-" {
+		return TagSkipped{}
+	}
+	name, _, _ := strings.Cut(tag, ",")
+	if name == "" || strings.ContainsFunc(name, spoilsName) {
+		return TagUnnamed{}
+	}
+	return TagNamed{name}
+}
+
+// spoilsName says whether encoding/json ignores a tag's name that has c in it.
+func spoilsName(c rune) bool {
+	if ' ' <= c && c <= '~' {
+		return strings.ContainsRune("\\\"'`", c)
+	}
+	return !unicode.IsLetter(c) && !unicode.IsDigit(c)
+}

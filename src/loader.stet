@@ -1,0 +1,16 @@
+// Reads Go source with go/parser and go/types. loader.go answers the port.
+import glue
+import grants
+import ./go_types { Graph, TypeId }
+
+// `name` may have type arguments, as in Page[Permit].
+pub data TypeName { import_path: Text, name: Text }
+
+// `roots` has the id of each type that was asked for, in order.
+pub data Loaded { graph: Graph, roots: List<TypeId> }
+
+pub port Loader {
+  // Fails on any error in the declarations that it reads, as one could hide a field or a method.
+  load(module_folder: grants.Readable, names: [TypeName]) readonly -> Loaded fails glue.LibraryError
+    guarded claim if succeeds { result.roots.size == names.size }
+}

@@ -1,0 +1,5 @@
+package cycle
+
+import _ "cases/broken/cycle"
+
+type T struct{}

@@ -1,0 +1,3 @@
+package undefined
+
+type T struct{ Missing }
