@@ -5,10 +5,17 @@ import ./loader { Loader, TypeName }
 
 pub data Case { graph: Graph, root: TypeId }
 
-pub fn load(folder: Str, name: Str) -> Case {
+pub fn load(folder: Str, name: Str, build_tags: [Text] = []) -> Case {
   names = [TypeName { import_path: "cases/{folder}", name }]
-  loaded = Loader.load(grants.readable("testdata/cases"), names)
+  go_root = grants.readable("testdata/goroot")
+  loaded = Loader.load(grants.readable("testdata/cases"), go_root, build_tags, names)
   Case { graph: loaded.graph, root: loaded.roots[0] }
+}
+
+pub fn Case.declared_names(self) -> List<Text> { @declared_fields().map(field => field.name) }
+
+pub fn Case.type_of_field(self, at: Size) -> Case {
+  Case { graph: @graph, root: @declared_fields()[at].type_id }
 }
 
 pub fn Case.declared_fields(self) -> List<Field> {

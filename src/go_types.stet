@@ -22,6 +22,7 @@ pub type Shape =
 pub type Opacity =
   | interface
   | unsupported  // A channel, a function, a complex number or an unsafe.Pointer.
+  | from_c
 
 pub data Field {
   name: Text,

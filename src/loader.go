@@ -11,8 +11,8 @@ import (
 	"fieldaudit/src/gosource"
 )
 
-func Load(moduleFolder string, names []TypeName) (Loaded, error) {
-	module, err := gosource.Open(moduleFolder)
+func Load(moduleFolder, goRoot string, buildTags []string, names []TypeName) (Loaded, error) {
+	module, err := gosource.Open(moduleFolder, goRoot, buildTags)
 	if err != nil {
 		return Loaded{}, err
 	}
@@ -78,6 +78,10 @@ func nameOf(t types.Type) string { return types.TypeString(t, (*types.Package).N
 func (b *graphBuilder) shapeOf(t types.Type) Shape {
 	switch t := t.Underlying().(type) {
 	case *types.Basic:
+		// Any other invalid type comes with an error.
+		if t.Kind() == types.Invalid {
+			return ShapeOpaque{OpacityFromC}
+		}
 		if t.Kind() == types.UnsafePointer || t.Info()&types.IsComplex != 0 {
 			return ShapeOpaque{OpacityUnsupported}
 		}

@@ -11,6 +11,11 @@ pub data Loaded { graph: Graph, roots: List<TypeId> }
 
 pub port Loader {
   // Fails on any error in the declarations that it reads, as one could hide a field or a method.
-  load(module_folder: grants.Readable, names: [TypeName]) readonly -> Loaded fails glue.LibraryError
+  load(
+    module_folder: grants.Readable,
+    go_root: grants.Readable,
+    build_tags: [Text],
+    names: [TypeName],
+  ) readonly -> Loaded fails glue.LibraryError
     guarded claim if succeeds { result.roots.size == names.size }
 }

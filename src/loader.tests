@@ -50,3 +50,29 @@ test "source with an error is refused" {
 test "an import path can't leave the module" {
   expect load_error("../cases/loading", "Tags") == `"cases/../cases/loading" isn't an import path`
 }
+
+test "the module and the standard library each have their own vendored packages" {
+  importer = cases.load("imports", "T")
+  expect importer.type_of_field(0).type_of_field(0).declared_names() == ["Standard"]
+  expect importer.type_of_field(1).declared_names() == ["Vendored"]
+}
+
+test "a nested module is read from vendor, as the build would read it" {
+  expect cases.load("imports", "T").type_of_field(2).declared_names() == ["Vendored"]
+}
+
+test "an import that can't be found is refused" {
+  expect load_error("broken/unvendored", "T")
+    .contains("example.com/absent isn't in the module, its vendor folder or GOROOT")
+}
+
+test "build tags choose the files, and test files are left out" {
+  expect cases.load("builds", "T").declared_names() == ["Public"]
+  expect cases.load("builds", "T", ["staff"]).declared_names() == ["Public", "Note"]
+  expect load_error("builds", "OnlyInTests") == "cases/builds has no type OnlyInTests"
+}
+
+test "a type from C is opaque" {
+  when = cases.load("builds", "WithC").type_of_field(0)
+  expect when.graph.go_type(when.root).shape == :opaque(:from_c)
+}

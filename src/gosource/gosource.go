@@ -15,23 +15,25 @@ import (
 	"path"
 	"path/filepath"
 	"regexp"
+	"slices"
 	"strings"
 )
 
 // A Module loads packages as they're asked for, and each only once.
 type Module struct {
-	path    string
-	folder  string
-	files   *token.FileSet
-	context build.Context
+	path     string
+	folder   string
+	standard string // The standard library's folder.
+	files    *token.FileSet
+	context  build.Context
 	// A package is nil here while it's being checked.
 	packages map[string]*types.Package
 }
 
 var moduleLine = regexp.MustCompile(`(?m)^\s*module[\s(]+"?([^\s"]+?)"?\s*(//.*)?$`)
 
-// Open reads the go.mod in folder.
-func Open(folder string) (*Module, error) {
+// Open reads the go.mod in folder. The standard library comes from goRoot.
+func Open(folder, goRoot string, buildTags []string) (*Module, error) {
 	goMod, err := fs.ReadFile(os.DirFS(folder), "go.mod")
 	if err != nil {
 		return nil, err
@@ -40,11 +42,14 @@ func Open(folder string) (*Module, error) {
 	if match == nil {
 		return nil, errors.New("go.mod has no module line")
 	}
+	context := build.Default
+	context.BuildTags = buildTags
 	return &Module{
 		path:     string(match[1]),
 		folder:   folder,
+		standard: filepath.Join(goRoot, "src"),
 		files:    token.NewFileSet(),
-		context:  build.Default,
+		context:  context,
 		packages: map[string]*types.Package{"unsafe": types.Unsafe},
 	}, nil
 }
@@ -95,13 +100,31 @@ func (m *Module) Import(importPath string) (*types.Package, error) {
 	if err != nil {
 		return nil, err
 	}
-	config := types.Config{Importer: m, IgnoreFuncBodies: true}
+	config := types.Config{
+		Importer:         m,
+		IgnoreFuncBodies: true,
+		FakeImportC:      true,
+		Sizes:            types.SizesFor("gc", m.context.GOARCH),
+	}
+	if source.root == m.standard {
+		config.Importer = standardImporter{m}
+	}
 	pkg, err := config.Check(importPath, m.files, files, nil)
 	if err != nil {
 		return nil, err
 	}
 	m.packages[importPath] = pkg
 	return pkg, nil
+}
+
+// The standard library has a vendor folder of its own, whose packages are apart from the module's.
+type standardImporter struct{ module *Module }
+
+func (s standardImporter) Import(importPath string) (*types.Package, error) {
+	if vendored := "vendor/" + importPath; exists(filepath.Join(s.module.standard, vendored)) {
+		return s.module.Import(vendored)
+	}
+	return s.module.Import(importPath)
 }
 
 // A location is a package's folder. Positions show only the part that's below the root.
@@ -113,12 +136,35 @@ func (m *Module) locate(importPath string) (location, error) {
 	if !fs.ValidPath(importPath) {
 		return location{}, fmt.Errorf("%q isn't an import path", importPath)
 	}
-	if below, isOwn := strings.CutPrefix(importPath+"/", m.path+"/"); isOwn {
-		if own := (location{m.folder, below}); exists(own.folder()) {
-			return own, nil
+	choices := []location{{m.standard, importPath}, {m.folder, "vendor/" + importPath}}
+	if below, ok := strings.CutPrefix(importPath+"/", m.path+"/"); ok && !m.isInNestedModule(below) {
+		choices = slices.Insert(choices, 1, location{m.folder, below})
+	}
+	for _, choice := range choices {
+		if mayHoldPackage(choice.folder()) {
+			return choice, nil
 		}
 	}
-	return location{}, fmt.Errorf("%s isn't in the module", importPath)
+	return location{}, fmt.Errorf("%s isn't in the module, its vendor folder or GOROOT", importPath)
+}
+
+// A folder with its own go.mod is another module, and the build may use another version of it.
+func (m *Module) isInNestedModule(below string) bool {
+	for folder := path.Clean(below); folder != "."; folder = path.Dir(folder) {
+		if exists(filepath.Join(m.folder, folder, "go.mod")) {
+			return true
+		}
+	}
+	return false
+}
+
+// A folder that can't be read counts, so that its error is reported.
+func mayHoldPackage(folder string) bool {
+	entries, err := os.ReadDir(folder)
+	if err != nil {
+		return !errors.Is(err, fs.ErrNotExist)
+	}
+	return slices.ContainsFunc(entries, func(e fs.DirEntry) bool { return path.Ext(e.Name()) == ".go" })
 }
 
 func exists(name string) bool {
@@ -127,12 +173,16 @@ func exists(name string) bool {
 }
 
 func (m *Module) parse(source location) ([]*ast.File, error) {
-	listing, err := m.context.ImportDir(source.folder(), 0)
+	context := m.context
+	if source.root == m.standard {
+		context.CgoEnabled = false // It has the same API without C.
+	}
+	listing, err := context.ImportDir(source.folder(), 0)
 	if err != nil {
 		return nil, err
 	}
 	var files []*ast.File
-	for _, name := range listing.GoFiles {
+	for _, name := range slices.Concat(listing.GoFiles, listing.CgoFiles) {
 		text, err := os.ReadFile(filepath.Join(source.folder(), name))
 		if err != nil {
 			return nil, err

@@ -1,0 +1,5 @@
+package unvendored
+
+import "example.com/absent"
+
+type T struct{ absent.Base }

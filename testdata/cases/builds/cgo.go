@@ -1,0 +1,6 @@
+package builds
+
+// #include <time.h>
+import "C"
+
+type WithC struct{ When C.struct_tm }

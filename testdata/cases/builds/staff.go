@@ -1,0 +1,5 @@
+//go:build staff
+
+package builds
+
+type T struct{ Public, Note int }

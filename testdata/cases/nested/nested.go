@@ -1,0 +1,3 @@
+package nested
+
+type T struct{ Unreleased int }

@@ -1,0 +1,3 @@
+package zones
+
+type Zone struct{ Standard int }
