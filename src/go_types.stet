@@ -39,3 +39,11 @@ pub type Tag = unnamed | named(Text) | skipped
 
 pub fn Graph.go_type(self, id: TypeId) -> read GoType { @types[Int(id)] }
 pub fn Graph.field(self, id: FieldId) -> read Field { @fields[Int(id)] }
+
+// The fields that lead to a value, from the outermost in.
+pub type Chain = List<FieldId>
+
+// Writes a chain as Go selects it, as in Permit.Record.Note.
+pub fn Graph.selector(self, start: Str, chain: [FieldId]) -> Text {
+  start + chain.map(id => ".{@field(id).name}").join("")
+}
