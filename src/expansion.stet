@@ -1,0 +1,85 @@
+// Expands a published type into every key that its JSON can have.
+import ./go_types { Chain, Graph, TypeId }
+import ./key_paths { KeyPath, Step }
+import ./lifting
+
+// For a path that ends in **, `repeats` is the enclosing object whose keys appear again there.
+pub data Key { path: KeyPath, chain: Chain, repeats: KeyPath? = none }
+
+// A field that doesn't get the key that it wants, because of `rival`.
+pub data Dropped { path: KeyPath, chain: Chain, rival: Chain }
+
+pub data Expansion {
+  keys: List<Key> = [],
+  lost: List<Dropped> = [],    // These cancel each other.
+  hidden: List<Dropped> = [],  // These are outranked.
+}
+
+// A value that the encoder reaches: its type, where it is in the JSON, and where it is in Go.
+pub data Place { type_id: TypeId, path: KeyPath = [], chain: Chain = [] }
+
+fn Place.below(self, step: Step, type_id: TypeId) -> Place {
+  Place { ..self, type_id, path: @path + [step] }
+}
+
+pub fn expand(graph: Graph, root: TypeId) -> Expansion {
+  var walk = Walk {}
+  walk.visit(graph, Place { type_id: root })
+  walk.found
+}
+
+// `enclosing` has the structs and maps that the walk is inside.
+type Walk { found: Expansion = Expansion {}, enclosing: List<Place> = [] }
+
+// `wrappers` has the pointers, slices and arrays that were passed since the last key.
+fn Walk.visit(edit self, graph: Graph, place: Place, wrappers: [TypeId] = []) {
+  // A type such as `type Nest []Nest` goes on for ever, and never comes to a key.
+  if wrappers.has(place.type_id) { return }
+
+  inner = match graph.go_type(place.type_id).shape {
+    :scalar | :opaque(_) => return
+    :struct(_) | :map(_, _) => return @visit_object(graph, place)
+    :pointer(target) => Place { ..place, type_id: target }
+    :slice(item) | :array(item) => place.below(:item, item)
+  }
+
+  @visit(graph, inner, wrappers + [place.type_id])
+}
+
+fn Walk.visit_object(edit self, graph: Graph, place: Place) {
+  if @enclosing.first_where(outer => outer.type_id == place.type_id) is some(outer) {
+    @found.keys.push(Key { path: place.path + [:repeat], chain: place.chain, repeats: outer.path })
+    return
+  }
+
+  @enclosing.push(place)
+  if graph.go_type(place.type_id).shape is :map(_, value) {
+    @visit_key(graph, place.below(:map_key, value))
+  } else {
+    @visit_members(graph, place)
+  }
+
+  _ = @enclosing.pop()
+}
+
+fn Walk.visit_members(edit self, graph: Graph, place: Place) {
+  members = lifting.members(graph, place.type_id)
+  for at, fate in lifting.fates(members) {
+    member = members[at]
+    path = place.path + [:key(member.name)]
+    chain = place.chain + member.chain()
+    match fate {
+      :published =>
+        @visit_key(graph, Place { type_id: graph.field(member.field).type_id, path, chain })
+      :canceled(by) =>
+        @found.lost.push(Dropped { path, chain, rival: place.chain + members[by].chain() })
+      :hidden(by) =>
+        @found.hidden.push(Dropped { path, chain, rival: place.chain + members[by].chain() })
+    }
+  }
+}
+
+fn Walk.visit_key(edit self, graph: Graph, place: Place) {
+  @found.keys.push(Key { path: place.path, chain: place.chain })
+  @visit(graph, place)
+}
