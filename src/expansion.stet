@@ -16,7 +16,29 @@ pub data Expansion {
 }
 
 // A value that the encoder reaches: its type, where it is in the JSON, and where it is in Go.
-pub data Place { type_id: TypeId, path: KeyPath = [], chain: Chain = [] }
+pub data Place {
+  type_id: TypeId,
+  path: KeyPath = [],
+  chain: Chain = [],
+
+  // Whether Go is sure to have the value's address. A published value may be passed as a copy.
+  is_addressable: Bool = false,
+}
+
+// Whether a method is sure to encode the value, so that its fields say nothing about its keys.
+fn Place.is_encoded_by_method(self, graph: Graph) -> Bool {
+  graph.go_type(@type_id).encoders.any(encoder => match encoder.called {
+    :always => true
+    :if_addressable => @is_addressable
+    :not_at_all => false
+  })
+}
+
+// Whether every key here is one that `outer` has too. A value with no address can have more, as it
+// bypasses the methods that have pointer receivers.
+fn Place.repeats(self, outer: Place) -> Bool {
+  @type_id == outer.type_id and (@is_addressable or not outer.is_addressable)
+}
 
 fn Place.below(self, step: Step, type_id: TypeId) -> Place {
   Place { ..self, type_id, path: @path + [step] }
@@ -35,26 +57,28 @@ type Walk { found: Expansion = Expansion {}, enclosing: List<Place> = [] }
 fn Walk.visit(edit self, graph: Graph, place: Place, wrappers: [TypeId] = []) {
   // A type such as `type Nest []Nest` goes on for ever, and never comes to a key.
   if wrappers.has(place.type_id) { return }
+  if place.is_encoded_by_method(graph) { return }
 
   inner = match graph.go_type(place.type_id).shape {
     :scalar | :opaque(_) => return
     :struct(_) | :map(_, _) => return @visit_object(graph, place)
-    :pointer(target) => Place { ..place, type_id: target }
-    :slice(item) | :array(item) => place.below(:item, item)
+    :pointer(target) => Place { ..place, type_id: target, is_addressable: true }
+    :slice(item) => Place { ..place.below(:item, item), is_addressable: true }
+    :array(item) => place.below(:item, item)
   }
 
   @visit(graph, inner, wrappers + [place.type_id])
 }
 
 fn Walk.visit_object(edit self, graph: Graph, place: Place) {
-  if @enclosing.first_where(outer => outer.type_id == place.type_id) is some(outer) {
+  if @enclosing.first_where(outer => place.repeats(outer)) is some(outer) {
     @found.keys.push(Key { path: place.path + [:repeat], chain: place.chain, repeats: outer.path })
     return
   }
 
   @enclosing.push(place)
   if graph.go_type(place.type_id).shape is :map(_, value) {
-    @visit_key(graph, place.below(:map_key, value))
+    @visit_key(graph, Place { ..place.below(:map_key, value), is_addressable: false })
   } else {
     @visit_members(graph, place)
   }
@@ -69,8 +93,11 @@ fn Walk.visit_members(edit self, graph: Graph, place: Place) {
     path = place.path + [:key(member.name)]
     chain = place.chain + member.chain()
     match fate {
-      :published =>
-        @visit_key(graph, Place { type_id: graph.field(member.field).type_id, path, chain })
+      :published => {
+        type_id = graph.field(member.field).type_id
+        is_addressable = place.is_addressable or member.is_behind_pointer(graph)
+        @visit_key(graph, Place { type_id, path, chain, is_addressable })
+      }
       :canceled(by) =>
         @found.lost.push(Dropped { path, chain, rival: place.chain + members[by].chain() })
       :hidden(by) =>

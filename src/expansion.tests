@@ -63,3 +63,29 @@ test "recursion may go through a map, an embedding or no object at all" {
     "Replies[].Replies[].** from T.Replies.Thread.Replies as at 'Replies[]'",
   ]
 }
+
+test "a method that's always called takes the place of the fields" {
+  expect lines("methods", each("ByValue", "AsText", "Promoted")).is_empty()
+}
+
+test "the fields appear wherever a method might not be called" {
+  name = each("ByPointer", "Misdeclared", "OnlyV2", "Redefined")
+  expect lines("methods", name) == ["Secret from T.Secret"]
+}
+
+test "two embedded methods cancel, and the fields behind them appear" {
+  expect lines("methods", "Ambiguous") == ["Secret from T.ByValue.Secret"]
+}
+
+test "a pointer receiver is bypassed where the value has no address" {
+  expect lines("methods", "Addresses").filter(line => line.contains("Secret")) == [
+    "Value.Secret from T.Value.Secret",
+    "Array[].Secret from T.Array.Secret",
+    "Map.*.Secret from T.Map.Secret",
+  ]
+}
+
+test "recursion isn't cut short of a key that only the inner value has" {
+  expect lines("methods", "Trees").filter(line => line.contains("Secret"))
+    == ["[].Branches.*.Owner.Secret from T.Branches.Owner.Secret"]
+}

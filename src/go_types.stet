@@ -7,7 +7,18 @@ pub type FieldId = distinct Int
 // that Go counts as identical have the same id.
 pub data Graph { types: List<GoType>, fields: List<Field> }
 
-pub data GoType { name: Text, shape: Shape }
+// A pointer has no encoders here, as they're listed on the type that it points to.
+pub data GoType { name: Text, shape: Shape, encoders: List<Encoder> }
+
+// An encoding method, such as MarshalJSON. If it's promoted from an embedded field, then `receiver`
+// is that field's type.
+pub data Encoder { method: Text, receiver: Text, position: Text, called: Called }
+
+// When encoding/json calls a method in place of encoding the value itself.
+pub type Called =
+  | always
+  | if_addressable  // It has a pointer receiver.
+  | not_at_all      // It has the wrong signature, or only encoding/json/v2 knows it.
 
 pub type Shape =
   | scalar

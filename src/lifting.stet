@@ -11,6 +11,10 @@ pub data Member {
 
 pub fn Member.chain(self) -> Chain { @through + [@field] }
 
+pub fn Member.is_behind_pointer(self, graph: Graph) -> Bool {
+  @through.any(id => graph.go_type(graph.field(id).type_id).shape is :pointer(_))
+}
+
 // Returns the struct type that a field embeds, by value or by pointer.
 fn embedded_struct(graph: Graph, field: Field) -> TypeId? {
   if not field.is_embedded { return none }

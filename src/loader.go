@@ -67,13 +67,59 @@ func (b *graphBuilder) addType(t types.Type) Int {
 	// The id is reserved first, since the type's parts may refer back to it.
 	id := len(b.graph.Types)
 	b.known[bucket] = append(b.known[bucket], knownType{t, id})
-	b.graph.Types = append(b.graph.Types, GoType{Name: nameOf(t)})
+	b.graph.Types = append(b.graph.Types, GoType{Name: nameOf(t), Encoders: b.encodersOf(t)})
 	shape := b.shapeOf(t)
 	b.graph.Types[id].Shape = shape
 	return id
 }
 
 func nameOf(t types.Type) string { return types.TypeString(t, (*types.Package).Name) }
+
+var encodingMethods = []struct {
+	name     string
+	isV2Only bool
+}{{"MarshalJSON", false}, {"MarshalText", false}, {"MarshalJSONTo", true}, {"AppendText", true}}
+
+func (b *graphBuilder) encodersOf(t types.Type) []Encoder {
+	if _, isPointer := t.Underlying().(*types.Pointer); isPointer {
+		return nil
+	}
+	var encoders []Encoder
+	for _, wanted := range encodingMethods {
+		method, called := methodOf(t, wanted.name), CalledAlways
+		if method == nil {
+			method, called = methodOf(types.NewPointer(t), wanted.name), CalledIfAddressable
+		}
+		if method == nil {
+			continue
+		}
+		if wanted.isV2Only || !isMarshaler(method) {
+			called = CalledNotAtAll
+		}
+		encoders = append(encoders, Encoder{
+			Method:   wanted.name,
+			Receiver: nameOf(method.Signature().Recv().Type()),
+			Position: b.module.Position(method),
+			Called:   called,
+		})
+	}
+	return encoders
+}
+
+// methodOf returns a method in t's method set, which may be a promoted one, or else nil.
+func methodOf(t types.Type, name string) *types.Func {
+	found, _, _ := types.LookupFieldOrMethod(t, false, nil, name)
+	method, _ := found.(*types.Func)
+	return method
+}
+
+// isMarshaler says whether a method is a func() ([]byte, error).
+func isMarshaler(method *types.Func) bool {
+	results := method.Signature().Results()
+	return method.Signature().Params().Len() == 0 && results.Len() == 2 &&
+		types.Identical(results.At(0).Type(), types.NewSlice(types.Typ[types.Byte])) &&
+		types.Identical(results.At(1).Type(), types.Universe.Lookup("error").Type())
+}
 
 func (b *graphBuilder) shapeOf(t types.Type) Shape {
 	switch t := t.Underlying().(type) {
