@@ -13,13 +13,17 @@ pub data Expansion {
   keys: List<Key> = [],
   lost: List<Dropped> = [],    // These cancel each other.
   hidden: List<Dropped> = [],  // These are outranked.
+  places: List<Place> = [],    // Every use of a type that the JSON depends on.
 }
+
+pub type Use = value | embedded | map_key
 
 // A value that the encoder reaches: its type, where it is in the JSON, and where it is in Go.
 pub data Place {
   type_id: TypeId,
   path: KeyPath = [],
   chain: Chain = [],
+  used_as: Use = :value,
 
   // Whether Go is sure to have the value's address. A published value may be passed as a copy.
   is_addressable: Bool = false,
@@ -57,6 +61,8 @@ type Walk { found: Expansion = Expansion {}, enclosing: List<Place> = [] }
 fn Walk.visit(edit self, graph: Graph, place: Place, wrappers: [TypeId] = []) {
   // A type such as `type Nest []Nest` goes on for ever, and never comes to a key.
   if wrappers.has(place.type_id) { return }
+
+  @found.places.push(place)
   if place.is_encoded_by_method(graph) { return }
 
   inner = match graph.go_type(place.type_id).shape {
@@ -77,7 +83,12 @@ fn Walk.visit_object(edit self, graph: Graph, place: Place) {
   }
 
   @enclosing.push(place)
-  if graph.go_type(place.type_id).shape is :map(_, value) {
+  if graph.go_type(place.type_id).shape is :map(key, value) {
+    @found.places.push(Place {
+      ..place.below(:map_key, graph.without_pointer(key)),
+      used_as: :map_key,
+    })
+
     @visit_key(graph, Place { ..place.below(:map_key, value), is_addressable: false })
   } else {
     @visit_members(graph, place)
@@ -87,7 +98,16 @@ fn Walk.visit_object(edit self, graph: Graph, place: Place) {
 }
 
 fn Walk.visit_members(edit self, graph: Graph, place: Place) {
-  members = lifting.members(graph, place.type_id)
+  lifting.Flattened { members, embedded } = lifting.flatten(graph, place.type_id)
+  for (type_id, through) in embedded {
+    @found.places.push(Place {
+      type_id,
+      path: place.path,
+      chain: place.chain + through,
+      used_as: :embedded,
+    })
+  }
+
   for at, fate in lifting.fates(members) {
     member = members[at]
     path = place.path + [:key(member.name)]

@@ -32,7 +32,7 @@ pub type Shape =
 // Why a type's declaration doesn't tell what its JSON is.
 pub type Opacity =
   | interface
-  | unsupported  // A channel, a function, a complex number or an unsafe.Pointer.
+  | unsupported  // encoding/json refuses it, as it does a channel or a map with struct keys.
   | from_c
 
 pub data Field {
@@ -50,6 +50,11 @@ pub type Tag = unnamed | named(Text) | skipped
 
 pub fn Graph.go_type(self, id: TypeId) -> read GoType { @types[Int(id)] }
 pub fn Graph.field(self, id: FieldId) -> read Field { @fields[Int(id)] }
+
+// Returns what a pointer points to, or any other type as it is.
+pub fn Graph.without_pointer(self, id: TypeId) -> TypeId {
+  if @go_type(id).shape is :pointer(target) { target } else { id }
+}
 
 // The fields that lead to a value, from the outermost in.
 pub type Chain = List<FieldId>

@@ -18,7 +18,7 @@ pub fn Member.is_behind_pointer(self, graph: Graph) -> Bool {
 // Returns the struct type that a field embeds, by value or by pointer.
 fn embedded_struct(graph: Graph, field: Field) -> TypeId? {
   if not field.is_embedded { return none }
-  target = if graph.go_type(field.type_id).shape is :pointer(to) { to } else { field.type_id }
+  target = graph.without_pointer(field.type_id)
   if graph.go_type(target).shape is :struct(_) { target } else { none }
 }
 
@@ -38,12 +38,17 @@ fn role_of(graph: Graph, field: Field) -> Role {
   }
 }
 
-// Returns every field that competes for a name in the struct `root`, shallowest first.
-pub fn members(graph: Graph, root: TypeId) -> List<Member> {
-  var found = List<Member>(), opened = Set<TypeId>(), waiting = Deque<(TypeId, Chain)>()
+pub data Flattened {
+  members: List<Member> = [],            // Every field that competes for a name, shallowest first.
+  embedded: List<(TypeId, Chain)> = [],  // The structs that they were lifted from.
+}
+
+pub fn flatten(graph: Graph, root: TypeId) -> Flattened {
+  var found = Flattened {}, opened = Set<TypeId>(), waiting = Deque<(TypeId, Chain)>()
   waiting.push_back((root, []))
   while waiting.pop_front() is some((struct_id, through)) {
     :struct(fields) = graph.go_type(struct_id).shape else panic("only a struct has members")
+    if not through.is_empty() { found.embedded.push((struct_id, through)) }
 
     // As in encoding/json, a struct that's reached twice offers its own fields twice, but what it
     // embeds only once. So those deeper fields don't cancel, and are published, even though Go's
@@ -55,7 +60,7 @@ pub fn members(graph: Graph, root: TypeId) -> List<Member> {
       match role_of(graph, graph.field(field)) {
         :ignored => {}
         :lifted(inner) => if is_first_visit { waiting.push_back((inner, through + [field])) }
-        :member(name, is_tagged) => found.push(Member { name, through, field, is_tagged })
+        :member(name, is_tagged) => found.members.push(Member { name, through, field, is_tagged })
       }
     }
   }

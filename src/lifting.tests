@@ -3,7 +3,7 @@ import ./cases
 // Returns a line for each member, with its fate, its name and its chain.
 fn outcome(name: Str) -> List<Text> {
   case = cases.load("embedding", name)
-  found = members(case.graph, case.root)
+  found = flatten(case.graph, case.root).members
   settled = fates(found)
   List.filled_by(found.size, at => {
     fate = match settled[at] {

@@ -139,6 +139,9 @@ func (b *graphBuilder) shapeOf(t types.Type) Shape {
 	case *types.Array:
 		return ShapeArray{b.addType(t.Elem())}
 	case *types.Map:
+		if !canBeKey(t.Key()) {
+			return ShapeOpaque{OpacityUnsupported}
+		}
 		return ShapeMap{Key: b.addType(t.Key()), Value: b.addType(t.Elem())}
 	case *types.Struct:
 		var fields []Int
@@ -152,6 +155,15 @@ func (b *graphBuilder) shapeOf(t types.Type) Shape {
 		return ShapeOpaque{OpacityUnsupported}
 	}
 	panic(fmt.Sprintf("no value has the type %s", t))
+}
+
+func canBeKey(t types.Type) bool {
+	basic, isBasic := t.Underlying().(*types.Basic)
+	if isBasic && basic.Info()&(types.IsString|types.IsInteger) != 0 {
+		return true
+	}
+	method := methodOf(t, "MarshalText")
+	return method != nil && isMarshaler(method)
 }
 
 func (b *graphBuilder) addField(field *types.Var, tags string) Int {

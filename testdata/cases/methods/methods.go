@@ -51,3 +51,21 @@ type Tree struct {
 }
 
 type Trees []Tree
+
+type Octet byte
+
+func (*Octet) MarshalText() ([]byte, error) { return nil, nil }
+
+type Parts struct {
+	Keys        map[AsText]int
+	PointerKeys map[*AsText]int
+	Bytes       []Octet
+	Skipped     ByValue `json:"-"`
+	private     ByValue
+}
+
+type Opaque struct {
+	Anything map[string]any
+	Channel  chan int
+	BadKeys  map[float64]int
+}

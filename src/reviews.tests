@@ -1,0 +1,55 @@
+import ./cases
+import ./key_paths
+
+fn marked(name: Str) -> List<Text> {
+  cases.Case { graph, root } = cases.load("methods", name)
+  find(graph, expansion.expand(graph, root).places).map(review => {
+    reason = match review.reason {
+      :encoder(encoder) => "{encoder.receiver}.{encoder.method}"
+      :opaque(opacity) => "{opacity.name}"
+    }
+
+    "{review.place.used_as.name} at '{key_paths.text(review.place.path)}': {reason}"
+  })
+}
+
+test "a type with an encoding method is marked, whether or not it's called" {
+  expect marked("ByValue") == ["value at '': methods.ByValue.MarshalJSON"]
+  expect marked("ByPointer") == ["value at '': *methods.ByPointer.MarshalJSON"]
+  expect marked("AsText") == ["value at '': methods.AsText.MarshalText"]
+  expect marked("Misdeclared") == ["value at '': methods.Misdeclared.MarshalJSON"]
+  expect marked("OnlyV2") == ["value at '': methods.OnlyV2.AppendText"]
+}
+
+test "a defined type doesn't inherit methods" { expect marked("Redefined").is_empty() }
+
+test "a promoted method marks the struct that it takes over" {
+  expect marked("Promoted") == ["value at '': time.Time.MarshalJSON"]
+}
+
+test "an embedded type is marked when its method isn't promoted" {
+  expect marked("Ambiguous")
+    == ["embedded at '': methods.ByValue.MarshalJSON", "embedded at '': time.Time.MarshalJSON"]
+}
+
+test "a type is marked once in each place" {
+  expect marked("Addresses") == ["Value", "Pointer", "Slice[]", "Array[]", "Map.*", "Lifted"].map(
+    path => "value at '{path}': *methods.ByPointer.MarshalJSON"
+  )
+}
+
+test "map keys and bytes are marked, but unpublished fields aren't" {
+  expect marked("Parts") == [
+    "map_key at 'Keys.*': methods.AsText.MarshalText",
+    "map_key at 'PointerKeys.*': methods.AsText.MarshalText",
+    "value at 'Bytes[]': *methods.Octet.MarshalText",
+  ]
+}
+
+test "interfaces, and types that can't be encoded, are marked" {
+  expect marked("Opaque") == [
+    "value at 'Anything.*': interface",
+    "value at 'Channel': unsupported",
+    "value at 'BadKeys': unsupported",
+  ]
+}
