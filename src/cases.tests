@@ -1,5 +1,8 @@
 // Loads the Go types in testdata/cases, for other modules' tests.
 import grants
+import ./approvals
+import ./audit { Audit }
+import ./expansion
 import ./go_types { Field, Graph, TypeId }
 import ./loader { Loader, TypeName }
 
@@ -10,6 +13,13 @@ pub fn load(folder: Str, name: Str, build_tags: [Text] = []) -> Case {
   go_root = grants.readable("testdata/goroot")
   loaded = Loader.load(grants.readable("testdata/cases"), go_root, build_tags, names)
   Case { graph: loaded.graph, root: loaded.roots[0] }
+}
+
+// Audits a type against a list that approves `keys`.
+pub fn audited(folder: Str, name: Str, keys: [Str]) -> Audit {
+  Case { graph, root } = load(folder, name)
+  approved = approvals.parse("{folder}.{name}\n {keys.join("\n ")}")
+  audit.compare(graph, expansion.expand(graph, root), approved[0])
 }
 
 pub fn Case.declared_names(self) -> List<Text> { @declared_fields().map(field => field.name) }

@@ -1,0 +1,106 @@
+// Writes audits out for a person to read: a table for each published type, and then a summary.
+import unicode
+import ./audit { Audit, CheckedKey, Verdict }
+import ./expansion { Dropped, Use }
+import ./go_types { Called, FieldId, Graph, Opacity }
+import ./key_paths { Step }
+import ./reviews { Review }
+
+// A status, a key and an explanation.
+type Row = List<Text>
+
+// `root` is the published type's name, which begins each chain.
+type Writer { graph: read Graph, root: Str }
+
+pub fn section(graph: Graph, audited: Audit) -> Text {
+  writer = Writer { graph, root: audited.type_name.name }
+  rows = audited.keys.flat_map(checked => writer.key_rows(checked))
+    + audited.lost.flat_map(field => writer.dropped_rows("lost", field, "cancels with"))
+    + audited.hidden.flat_map(field => writer.dropped_rows("hidden", field, "outranked by"))
+    + audited.to_review.flat_map(review => writer.review_rows(review))
+    + audited.unused.map(path => row("unused", path, "approved, but no field was found for it"))
+
+  "{audited.type_name.import_path}.{writer.root}\n{unicode.format_table(rows, [])}"
+}
+
+fn row(status: Str, path: [Step], explanation: Str) -> Row {
+  ["  {status}", if path.is_empty() { "(whole value)" } else { key_paths.text(path) }, explanation]
+}
+
+fn detail(explanation: Str) -> Row { ["", "", "  {explanation}"] }
+
+fn Writer.origin(self, chain: [FieldId]) -> Text {
+  last = chain.last() else return @root
+  "{@graph.selector(@root, chain)} ({@graph.field(last).position})"
+}
+
+fn Writer.key_rows(self, checked: CheckedKey) -> List<Row> {
+  key = checked.key
+  status = if checked.is_approved { "approved" } else { "UNAPPROVED" }
+  var rows: List<Row> = [row(status, key.path, @origin(key.chain))]
+  if key.repeats is some(outer) {
+    object = if outer.is_empty() { "the whole value" } else { key_paths.text(outer) }
+    rows.push(detail("repeats the keys of {object}"))
+  }
+
+  if not checked.is_approved and not key.chain.is_empty() {
+    for id in key.chain[..key.chain.size - 1] {
+      field = @graph.field(id)
+      kind = if field.is_embedded { "embedded" } else { "field" }
+      rows.push(detail("through {kind} {field.name} ({field.position})"))
+    }
+  }
+
+  rows
+}
+
+fn Writer.dropped_rows(self, status: Str, field: Dropped, relation: Str) -> List<Row> {
+  [row(status, field.path, @origin(field.chain)), detail("{relation} {@origin(field.rival)}")]
+}
+
+table use_prefix(used_as: Use) -> Str {
+  :value    => ""
+  :embedded => "embedded "
+  :map_key  => "the key type "
+}
+
+table caveat(called: Called) -> Str {
+  :always         => ""
+  :if_addressable => ", which is skipped for a value with no address"
+  :not_at_all     => ", which encoding/json doesn't call"
+}
+
+table obstacle(opacity: Opacity) -> Str {
+  :interface   => "is an interface, so its keys depend on what it holds"
+  :unsupported => "can't be encoded as JSON"
+  :from_c      => "comes from C, so its fields aren't known"
+}
+
+fn Writer.review_rows(self, review: Review) -> List<Row> {
+  place = review.place
+  reason = match review.reason {
+    :encoder(encoder) => {
+      method = "({encoder.receiver}).{encoder.method}"
+      "has the method {method} ({encoder.position}){caveat(encoder.called)}"
+    }
+    :opaque(opacity) => obstacle(opacity)
+  }
+
+  subject = "{use_prefix(place.used_as)}{@graph.go_type(place.type_id).name}"
+  [row("REVIEW", place.path, @origin(place.chain)), detail("{subject} {reason}")]
+}
+
+table headline(verdict: Verdict) -> Str {
+  :passed       => "PASSED"
+  :needs_review => "NEEDS REVIEW"
+  :failed       => "FAILED"
+}
+
+pub fn summary(audits: [Audit]) -> Text {
+  keys = audits.sum(audited => audited.keys.size)
+  unapproved = audits.sum(audited => audited.keys.count(checked => not checked.is_approved))
+  lost = audits.sum(audited => audited.lost.size)
+  to_review = audits.sum(audited => audited.to_review.size)
+  "{headline(audit.verdict(audits))}: {keys.with_noun("key", "keys")}, {unapproved} unapproved, "
+    + "{lost.with_noun("lost field", "lost fields")}, {to_review} to review by hand\n"
+}
