@@ -1,0 +1,3 @@
+example.gov/portal/feed.Permit
+  id
+  issued

@@ -1,0 +1,3 @@
+module example.gov/portal
+
+go 1.24
