@@ -35,8 +35,8 @@ test "a generic type needs its type arguments" {
   expect load_error("loading", "Box") == "cases/loading.Box is generic, so give its type arguments"
 }
 
-test "a name has to be a type's" {
-  name = each("Absent", "Variable", "Box[", "")
+test "a name has to be that of a type in the package" {
+  name = each("Absent", "Variable", "Box[", "", "string")
   expect load_error("loading", name) == "cases/loading has no type {name}"
 }
 

@@ -60,8 +60,10 @@ func (m *Module) Lookup(importPath, name string) (types.Type, error) {
 	if err != nil {
 		return nil, err
 	}
+	// Eval also knows Go's own types, so feed.string would pass in place of feed.String.
+	declared, _, _ := strings.Cut(name, "[")
 	found, err := types.Eval(m.files, pkg, token.NoPos, name)
-	if err != nil || !found.IsType() {
+	if err != nil || !found.IsType() || pkg.Scope().Lookup(declared) == nil {
 		return nil, fmt.Errorf("%s has no type %s", importPath, name)
 	}
 	if t, ok := found.Type.(generic); ok && t.TypeParams().Len() > t.TypeArgs().Len() {
