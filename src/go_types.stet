@@ -7,12 +7,13 @@ pub type FieldId = distinct Int
 // that Go counts as identical have the same id.
 pub data Graph { types: List<GoType>, fields: List<Field> }
 
-// A pointer has no encoders here, as they're listed on the type that it points to.
+// `encoders` is in the order that encoding/json tries them. A pointer has none here, as they're
+// listed on the type that it points to.
 pub data GoType { name: Text, shape: Shape, encoders: List<Encoder> }
 
 // An encoding method, such as MarshalJSON. If it's promoted from an embedded field, then `receiver`
 // is that field's type.
-pub data Encoder { method: Text, receiver: Text, position: Text, called: Called }
+pub data Encoder { method: Text, receiver: Text, position: Text, called: Called, is_promoted: Bool }
 
 // When encoding/json calls a method in place of encoding the value itself.
 pub type Called =

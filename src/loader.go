@@ -97,10 +97,11 @@ func (b *graphBuilder) encodersOf(t types.Type) []Encoder {
 			called = CalledNotAtAll
 		}
 		encoders = append(encoders, Encoder{
-			Method:   wanted.name,
-			Receiver: nameOf(method.Signature().Recv().Type()),
-			Position: b.module.Position(method),
-			Called:   called,
+			Method:     wanted.name,
+			Receiver:   nameOf(method.Signature().Recv().Type()),
+			Position:   b.module.Position(method),
+			Called:     called,
+			IsPromoted: isPromoted(t, wanted.name),
 		})
 	}
 	return encoders
@@ -111,6 +112,11 @@ func methodOf(t types.Type, name string) *types.Func {
 	found, _, _ := types.LookupFieldOrMethod(t, false, nil, name)
 	method, _ := found.(*types.Func)
 	return method
+}
+
+func isPromoted(t types.Type, method string) bool {
+	_, route, _ := types.LookupFieldOrMethod(t, true, nil, method)
+	return len(route) > 1
 }
 
 // isMarshaler says whether a method is a func() ([]byte, error).

@@ -2,7 +2,7 @@
 import unicode
 import ./audit { Audit, CheckedKey, Verdict }
 import ./expansion { Dropped, Use }
-import ./go_types { Called, FieldId, Graph, Opacity }
+import ./go_types { Called, Encoder, FieldId, Graph, Opacity }
 import ./key_paths { Step }
 import ./reviews { Review }
 
@@ -78,16 +78,24 @@ table obstacle(opacity: Opacity) -> Str {
 
 fn Writer.review_rows(self, review: Review) -> List<Row> {
   place = review.place
-  reason = match review.reason {
-    :encoder(encoder) => {
-      method = "({encoder.receiver}).{encoder.method}"
-      "has the method {method} ({encoder.position}){caveat(encoder.called)}"
-    }
-    :opaque(opacity) => obstacle(opacity)
+  subject = "{use_prefix(place.used_as)}{@graph.go_type(place.type_id).name}"
+  var rows: List<Row> = [row("REVIEW", place.path, @origin(place.chain))]
+  match review.reason {
+    :encoders(encoders) => for encoder in encoders { rows += encoder_rows(subject, encoder) }
+    :opaque(opacity) => rows.push(detail("{subject} {obstacle(opacity)}"))
   }
 
-  subject = "{use_prefix(place.used_as)}{@graph.go_type(place.type_id).name}"
-  [row("REVIEW", place.path, @origin(place.chain)), detail("{subject} {reason}")]
+  rows
+}
+
+fn encoder_rows(subject: Str, encoder: Encoder) -> List<Row> {
+  method = "({encoder.receiver}).{encoder.method} ({encoder.position})"
+  var rows: List<Row> = [detail("{subject} has the method {method}{caveat(encoder.called)}")]
+  if encoder.is_promoted and encoder.called is not :not_at_all {
+    rows.push(detail("that method comes from an embedded field, and leaves out the other fields"))
+  }
+
+  rows
 }
 
 table headline(verdict: Verdict) -> Str {

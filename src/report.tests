@@ -43,7 +43,13 @@ test "a review says whose method it is" {
     "methods.Promoted",
     "  REVIEW  (whole value)  Promoted",
     " ".repeat(27) + "methods.Promoted has the method (time.Time).MarshalJSON (time/time.go:8)",
+    " ".repeat(27) + "that method comes from an embedded field, and leaves out the other fields",
   ]
+}
+
+test "a review says when a method may be skipped" {
+  expect shown("methods", "ByPointer").ends_with(", which is skipped for a value with no address")
+  expect shown("methods", "Misdeclared").ends_with(", which encoding/json doesn't call")
 }
 
 test "the summary counts over all types" {

@@ -2,7 +2,7 @@
 import ./expansion { Place }
 import ./go_types { Encoder, GoType, Graph, Opacity }
 
-pub type Reason = encoder(Encoder) | opaque(Opacity)
+pub type Reason = encoders(List<Encoder>) | opaque(Opacity)
 pub data Review { place: Place, reason: Reason }
 
 pub spec fn needs_review(go_type: GoType) -> Bool {
@@ -11,7 +11,12 @@ pub spec fn needs_review(go_type: GoType) -> Bool {
 
 fn reason_for(go_type: GoType) -> Reason? {
   if go_type.shape is :opaque(opacity) { return :opaque(opacity) }
-  :encoder(try go_type.encoders.first())
+  if go_type.encoders.is_empty() { return none }
+
+  // Those after a method that's always called are never reached, so nobody need read them.
+  last = go_type.encoders.find_where(encoder => encoder.called is :always)
+    else return :encoders(go_type.encoders)
+  :encoders(go_type.encoders[..last + 1])
 }
 
 pub fn find(graph: Graph, places: [Place]) -> List<Review> {

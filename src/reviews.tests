@@ -5,7 +5,7 @@ fn marked(name: Str) -> List<Text> {
   cases.Case { graph, root } = cases.load("methods", name)
   find(graph, expansion.expand(graph, root).places).map(review => {
     reason = match review.reason {
-      :encoder(encoder) => "{encoder.receiver}.{encoder.method}"
+      :encoders(all) => all.map(encoder => "{encoder.receiver}.{encoder.method}").join(", ")
       :opaque(opacity) => "{opacity.name}"
     }
 
@@ -19,6 +19,11 @@ test "a type with an encoding method is marked, whether or not it's called" {
   expect marked("AsText") == ["value at '': methods.AsText.MarshalText"]
   expect marked("Misdeclared") == ["value at '': methods.Misdeclared.MarshalJSON"]
   expect marked("OnlyV2") == ["value at '': methods.OnlyV2.AppendText"]
+}
+
+test "a method that may be skipped is listed with the one that takes over" {
+  expect marked("Fallback")
+    == ["value at '': *methods.ByPointer.MarshalJSON, methods.AsText.MarshalText"]
 }
 
 test "a defined type doesn't inherit methods" { expect marked("Redefined").is_empty() }

@@ -69,3 +69,8 @@ type Opaque struct {
 	Channel  chan int
 	BadKeys  map[float64]int
 }
+
+type Fallback struct {
+	ByPointer
+	AsText
+}
