@@ -109,6 +109,12 @@ pub fn summary(audits: [Audit]) -> Text {
   unapproved = audits.sum(audited => audited.keys.count(checked => not checked.is_approved))
   lost = audits.sum(audited => audited.lost.size)
   to_review = audits.sum(audited => audited.to_review.size)
-  "{headline(audit.verdict(audits))}: {keys.with_noun("key", "keys")}, {unapproved} unapproved, "
-    + "{lost.with_noun("lost field", "lost fields")}, {to_review} to review by hand\n"
+  counts = [
+    keys.with_noun("key", "keys"),
+    "{unapproved.with_commas()} unapproved",
+    lost.with_noun("lost field", "lost fields"),
+    "{to_review.with_commas()} to review by hand",
+  ]
+
+  "{headline(audit.verdict(audits))}: {counts.join(", ")}\n"
 }
