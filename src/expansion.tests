@@ -35,6 +35,8 @@ test "a published type needn't be a struct" {
   expect lines("nesting", "Addresses") == ["[].town from T.Town"]
 }
 
+test "an array of no items has no keys" { expect lines("nesting", "NoAddresses").is_empty() }
+
 test "a dropped field has no key, and nor has anything inside it" {
   expect lines("nesting", "Person") == [
     "Places from T.Places",

@@ -143,6 +143,9 @@ func (b *graphBuilder) shapeOf(t types.Type) Shape {
 	case *types.Slice:
 		return ShapeSlice{b.addType(t.Elem())}
 	case *types.Array:
+		if t.Len() == 0 {
+			return ShapeScalar{} // It's always [].
+		}
 		return ShapeArray{b.addType(t.Elem())}
 	case *types.Map:
 		if !canBeKey(t.Key()) {

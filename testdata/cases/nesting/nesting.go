@@ -41,3 +41,5 @@ type Thread struct {
 }
 
 type Nest []*Nest
+
+type NoAddresses [0]Address
