@@ -58,7 +58,7 @@ Name each published type by its import path, and indent its approved keys below 
 Every route to a field is a key of its own, so types that all point to each other have very many. Nine such types gave 2 million keys, and took 11 s and 5 GB. A struct of 100,000 fields takes under a second.
 
 ## What's proved
-- Among the fields that were found for a struct, one gets its name exactly when it beats every rival, by depth and then by tagging. No name goes to two fields. Those that tie for first are all lost, and no deeper field takes their place.
+- Among the fields that were found for a struct, one gets its name exactly when it beats every rival, by depth and then by tagging. No name goes to two fields. Those that tie for first all cancel, and no deeper field takes their place. Listing them as lost is only tested.
 - Every key that was found keeps its chain of fields, and is approved exactly when its whole path is on the list.
 - Wherever the expansion reached a type that was found to have an encoding method, it's marked for review. Nothing on the list removes that mark, or a lost field.
 - The verdict is a failure exactly when a key is unapproved, and a pass exactly when none is and nothing is marked for review.
