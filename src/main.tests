@@ -48,7 +48,10 @@ test "one type's approvals don't cover another's keys" with scenarios {
 
 test "approving every key doesn't clear a review" with scenarios {
   with_tool(() => {
-    expect run_audit("cases/methods.ByPointer\n Secret").exit_code == 3
+    result = run_audit("cases/methods.ByPointer\n Secret")
+    expect result.exit_code == 3
+    expect result.stdout.lines().last()
+      == "NEEDS REVIEW: 1 key, 0 unapproved, 0 lost fields, 1 to review by hand"
   })
 }
 
@@ -67,6 +70,16 @@ test "there's no verdict unless all of the input can be read" with scenarios {
       == refusal("testdata/cases: broken/undefined/undefined.go:3:16: undefined: Missing")
     expect run_command("testdata/goroot list --goroot testdata/goroot")
       == refusal("testdata/goroot: open go.mod: no such file or directory")
+  })
+}
+
+test "a wrong command line doesn't pass" with scenarios {
+  with_tool(() => {
+    for wrong in ["testdata/cases list", "{arguments} --tag staff"] {
+      write_file("list", "cases/builds.T\n Public")
+      result = run_command(wrong)
+      expect result.exit_code == 2 and result.stdout == ""
+    }
   })
 }
 

@@ -16,6 +16,20 @@ test "an unapproved key is shown with each field that exposes it" {
     """
 }
 
+test "the chain has the named fields as well as the embedded ones" {
+  expect shown("nesting", "Thread", ["Replies"]) == """
+    nesting.Thread
+      approved    Replies                 Thread.Replies (nesting/nesting.go:40)
+      UNAPPROVED  Replies[].Replies       Thread.Replies.Thread.Replies (nesting/nesting.go:40)
+                                            through field Replies (nesting/nesting.go:40)
+                                            through embedded Thread (nesting/nesting.go:40)
+      UNAPPROVED  Replies[].Replies[].**  Thread.Replies.Thread.Replies (nesting/nesting.go:40)
+                                            repeats the keys of Replies[]
+                                            through field Replies (nesting/nesting.go:40)
+                                            through embedded Thread (nesting/nesting.go:40)
+    """
+}
+
 test "a dropped field is shown with its rival" {
   expect shown("nesting", "Person", ["Places"]) == """
     nesting.Person
@@ -50,6 +64,42 @@ test "a review says whose method it is" {
 test "a review says when a method may be skipped" {
   expect shown("methods", "ByPointer").ends_with(", which is skipped for a value with no address")
   expect shown("methods", "Misdeclared").ends_with(", which encoding/json doesn't call")
+}
+
+test "a review says why a type's keys can't be known" {
+  expect shown("methods", "Opaque", ["Anything", "Anything.*", "Channel", "BadKeys"]) == """
+    methods.Opaque
+      approved  Anything    Opaque.Anything (methods/methods.go:68)
+      approved  Anything.*  Opaque.Anything (methods/methods.go:68)
+      approved  Channel     Opaque.Channel (methods/methods.go:69)
+      approved  BadKeys     Opaque.BadKeys (methods/methods.go:70)
+      REVIEW    Anything.*  Opaque.Anything (methods/methods.go:68)
+                              any is an interface, so its keys depend on what it holds
+      REVIEW    Channel     Opaque.Channel (methods/methods.go:69)
+                              chan int can't be encoded as JSON
+      REVIEW    BadKeys     Opaque.BadKeys (methods/methods.go:70)
+                              map[float64]int can't be encoded as JSON
+    """
+
+  expect shown("builds", "WithC", ["When"]) == """
+    builds.WithC
+      approved  When  WithC.When (builds/cgo.go:6)
+      REVIEW    When  WithC.When (builds/cgo.go:6)
+                        invalid type comes from C, so its fields aren't known
+    """
+}
+
+test "a review says when the type is embedded, or is a map's key" {
+  expect shown("methods", "Ambiguous").contains("  embedded time.Time has the method ")
+  expect shown("methods", "Parts").contains("  the key type methods.AsText has the method ")
+}
+
+test "the summary says PASSED only when no review remains" {
+  clean = cases.audited("nesting", "Addresses", ["[].town"])
+  to_review =
+    each(cases.audited("methods", "ByValue", []), cases.audited("builds", "WithC", ["When"]))
+  expect summary([clean]).starts_with("PASSED: ")
+  expect summary([clean, to_review, clean]).starts_with("NEEDS REVIEW: ")
 }
 
 test "the summary counts over all types" {
