@@ -75,6 +75,11 @@ test "the fields appear wherever a method might not be called" {
   expect lines("methods", name) == ["Secret from T.Secret"]
 }
 
+test "a method that only looks like MarshalJSON hides no field" {
+  name = each("Streamed", "Lookalikes", "WithParameter", "WrongBytes", "WrongError")
+  expect lines("methods", name) == ["Secret from T.Secret"]
+}
+
 test "two embedded methods cancel, and the fields behind them appear" {
   expect lines("methods", "Ambiguous") == ["Secret from T.ByValue.Secret"]
 }

@@ -19,6 +19,10 @@ test "a type with an encoding method is marked, whether or not it's called" {
   expect marked("AsText") == ["value at '': methods.AsText.MarshalText"]
   expect marked("Misdeclared") == ["value at '': methods.Misdeclared.MarshalJSON"]
   expect marked("OnlyV2") == ["value at '': methods.OnlyV2.AppendText"]
+  expect marked("Streamed") == ["value at '': methods.Streamed.MarshalJSONTo"]
+  expect marked("StreamedByPointer") == ["value at '': *methods.StreamedByPointer.MarshalJSONTo"]
+  expect marked("Lookalikes")
+    == ["value at '': methods.Lookalikes.MarshalJSONTo, methods.Lookalikes.AppendText"]
 }
 
 test "a method that may be skipped is listed with the one that takes over" {
@@ -30,6 +34,11 @@ test "a defined type doesn't inherit methods" { expect marked("Redefined").is_em
 
 test "a promoted method marks the struct that it takes over" {
   expect marked("Promoted") == ["value at '': time.Time.MarshalJSON"]
+}
+
+test "a method is promoted even from a field that isn't published" {
+  expect marked("FromInterface") == ["value at '': methods.marshaler.MarshalJSON"]
+  expect marked("FromSkipped") == ["value at '': methods.ByValue.MarshalJSON"]
 }
 
 test "an embedded type is marked when its method isn't promoted" {
@@ -56,5 +65,11 @@ test "interfaces, and types that can't be encoded, are marked" {
     "value at 'Anything.*': interface",
     "value at 'Channel': unsupported",
     "value at 'BadKeys': unsupported",
+  ]
+
+  expect marked("Unusual") == [
+    "value at 'Complex': unsupported",
+    "value at 'Function': unsupported",
+    "value at 'Method': interface",
   ]
 }

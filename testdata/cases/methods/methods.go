@@ -74,3 +74,45 @@ type Fallback struct {
 	ByPointer
 	AsText
 }
+
+type Streamed struct{ Secret int }
+
+// The parameter stands in for a *jsontext.Encoder.
+func (Streamed) MarshalJSONTo(encoder any) error { return nil }
+
+type StreamedByPointer struct{ Secret int }
+
+func (*StreamedByPointer) MarshalJSONTo(encoder any) error { return nil }
+
+// These have the signature of MarshalJSON, but encoding/json doesn't know their names.
+type Lookalikes struct{ Secret int }
+
+func (Lookalikes) MarshalJSONTo() ([]byte, error) { return nil, nil }
+func (Lookalikes) AppendText() ([]byte, error)    { return nil, nil }
+
+// Each of these is one mistake away from a method that encoding/json would call.
+type WithParameter struct{ Secret int }
+type WrongBytes struct{ Secret int }
+type WrongError struct{ Secret int }
+
+func (WithParameter) MarshalJSON(indent bool) ([]byte, error) { return nil, nil }
+func (WrongBytes) MarshalJSON() (string, error)               { return "", nil }
+func (WrongError) MarshalJSON() ([]byte, bool)                { return nil, false }
+
+type marshaler interface{ MarshalJSON() ([]byte, error) }
+
+type FromInterface struct {
+	marshaler
+	Secret int
+}
+
+type FromSkipped struct {
+	ByValue `json:"-"`
+	Title   string
+}
+
+type Unusual struct {
+	Complex  complex128
+	Function func()
+	Method   marshaler
+}
