@@ -1,0 +1,7 @@
+package platforms
+
+type Feed struct {
+	system
+	processor
+	linking
+}

@@ -1,0 +1,3 @@
+package platforms
+
+type processor struct{ AMD64 int }

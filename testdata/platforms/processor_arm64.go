@@ -1,0 +1,3 @@
+package platforms
+
+type processor struct{ ARM64 int }

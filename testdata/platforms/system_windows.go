@@ -1,0 +1,3 @@
+package platforms
+
+type system struct{ Windows int }

@@ -1,0 +1,5 @@
+//go:build cgo
+
+package platforms
+
+type linking struct{ WithCgo int }
