@@ -15,11 +15,12 @@ pub fn Member.is_behind_pointer(self, graph: Graph) -> Bool {
   @through.any(id => graph.go_type(graph.field(id).type_id).shape is :pointer(_))
 }
 
-// Returns the struct type that a field embeds, by value or by pointer.
+// Returns the struct type that a field embeds, by value or by pointer. A type from C counts, since
+// it may be a struct, and then it would publish its fields in its parent.
 fn embedded_struct(graph: Graph, field: Field) -> TypeId? {
   if not field.is_embedded { return none }
   target = graph.without_pointer(field.type_id)
-  if graph.go_type(target).shape is :struct(_) { target } else { none }
+  if graph.go_type(target).shape is :struct(_) | :opaque(:from_c) { target } else { none }
 }
 
 type Role = ignored | lifted(TypeId) | member(name: Text, is_tagged: Bool)
@@ -47,8 +48,8 @@ pub fn flatten(graph: Graph, root: TypeId) -> Flattened {
   var found = Flattened {}, opened = Set<TypeId>(), waiting = Deque<(TypeId, Chain)>()
   waiting.push_back((root, []))
   while waiting.pop_front() is some((struct_id, through)) {
-    :struct(fields) = graph.go_type(struct_id).shape else panic("only a struct has members")
     if not through.is_empty() { found.embedded.push((struct_id, through)) }
+    :struct(fields) = graph.go_type(struct_id).shape else continue  // C's fields aren't known.
 
     // As in encoding/json, a struct that's reached twice offers its own fields twice, but what it
     // embeds only once. So those deeper fields don't cancel, and are published, even though Go's

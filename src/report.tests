@@ -94,6 +94,26 @@ test "a review says when the type is embedded, or is a map's key" {
   expect shown("methods", "Parts").contains("  the key type methods.AsText has the method ")
 }
 
+test "an embedded type from C marks its parent, where its fields would appear" {
+  expect shown("builds", "EmbedsC", ["Title"]) == """
+    builds.EmbedsC
+      approved  Title          EmbedsC.Title (builds/cgo.go:14)
+      REVIEW    (whole value)  EmbedsC.moment (builds/cgo.go:12)
+                                 embedded builds.moment comes from C, so its fields aren't known
+      REVIEW    (whole value)  EmbedsC.Moment (builds/cgo.go:13)
+                                 embedded builds.Moment comes from C, so its fields aren't known
+    """
+}
+
+test "a tag publishes an embedded type from C, even if it isn't exported" {
+  expect shown("builds", "NamesC") == """
+    builds.NamesC
+      UNAPPROVED  when  NamesC.moment (builds/cgo.go:18)
+      REVIEW      when  NamesC.moment (builds/cgo.go:18)
+                          builds.moment comes from C, so its fields aren't known
+    """
+}
+
 test "the summary says PASSED only when no review remains" {
   clean = cases.audited("nesting", "Addresses", ["[].town"])
   to_review =

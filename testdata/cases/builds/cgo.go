@@ -4,3 +4,17 @@ package builds
 import "C"
 
 type WithC struct{ When C.struct_tm }
+
+type moment C.struct_tm
+type Moment C.struct_tm
+
+type EmbedsC struct {
+	moment
+	*Moment
+	Title string
+}
+
+type NamesC struct {
+	moment `json:"when"`
+	Moment `json:"-"`
+}
