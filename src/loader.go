@@ -149,6 +149,9 @@ func (b *graphBuilder) shapeOf(t types.Type) Shape {
 		return ShapeArray{b.addType(t.Elem())}
 	case *types.Map:
 		if !canBeKey(t.Key()) {
+			if t.Key().Underlying() == types.Typ[types.Invalid] {
+				return ShapeOpaque{OpacityFromC} // The key may be one of C's integers.
+			}
 			return ShapeOpaque{OpacityUnsupported}
 		}
 		return ShapeMap{Key: b.addType(t.Key()), Value: b.addType(t.Elem())}

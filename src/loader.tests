@@ -76,3 +76,8 @@ test "a type from C is opaque" {
   when = cases.load("builds", "WithC").type_of_field(0)
   expect when.graph.go_type(when.root).shape == :opaque(:from_c)
 }
+
+test "a map whose keys come from C isn't said to be unsupported" {
+  keyed = cases.load("builds", "KeyedByC")
+  expect keyed.graph.go_type(keyed.root).shape == :opaque(:from_c)
+}

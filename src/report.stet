@@ -80,11 +80,8 @@ fn Writer.review_rows(self, review: Review) -> List<Row> {
   place = review.place
   subject = "{use_prefix(place.used_as)}{@graph.go_type(place.type_id).name}"
   var rows: List<Row> = [row("REVIEW", place.path, @origin(place.chain))]
-  match review.reason {
-    :encoders(encoders) => for encoder in encoders { rows += encoder_rows(subject, encoder) }
-    :opaque(opacity) => rows.push(detail("{subject} {obstacle(opacity)}"))
-  }
-
+  for encoder in review.encoders { rows += encoder_rows(subject, encoder) }
+  if review.opacity is some(opacity) { rows.push(detail("{subject} {obstacle(opacity)}")) }
   rows
 }
 

@@ -2,21 +2,25 @@
 import ./expansion { Place }
 import ./go_types { Encoder, GoType, Graph, Opacity }
 
-pub type Reason = encoders(List<Encoder>) | opaque(Opacity)
-pub data Review { place: Place, reason: Reason }
+// `encoders` are the methods that may write the value. `opacity` is what's in the way if none does.
+pub data Review { place: Place, encoders: List<Encoder> = [], opacity: Opacity? = none }
 
 pub spec fn needs_review(go_type: GoType) -> Bool {
   go_type.encoders.size > 0 or go_type.shape is :opaque(_)
 }
 
-fn reason_for(go_type: GoType) -> Reason? {
-  if go_type.shape is :opaque(opacity) { return :opaque(opacity) }
-  if go_type.encoders.is_empty() { return none }
+fn review_of(place: Place, go_type: GoType) -> Review? {
+  // An interface only declares its methods, so there are none to read.
+  if go_type.shape is :opaque(:interface) { return Review { place, opacity: :interface } }
 
-  // Those after a method that's always called are never reached, so nobody need read them.
-  last = go_type.encoders.find_where(encoder => encoder.called is :always)
-    else return :encoders(go_type.encoders)
-  :encoders(go_type.encoders[..last + 1])
+  // What comes after a method that's always called is never reached, so nobody need read it.
+  encoders = go_type.encoders
+  if encoders.find_where(encoder => encoder.called is :always) is some(last) {
+    return Review { place, encoders: encoders[..last + 1] }
+  }
+
+  if go_type.shape is :opaque(opacity) { return Review { place, encoders, opacity } }
+  if encoders.is_empty() { none } else { Review { place, encoders } }
 }
 
 pub fn find(graph: Graph, places: [Place]) -> List<Review> {
@@ -28,9 +32,7 @@ pub fn find(graph: Graph, places: [Place]) -> List<Review> {
 
   var found = List<Review>()
   for place in places {
-    if reason_for(graph.go_type(place.type_id)) is some(reason) {
-      found.push(Review { place, reason })
-    }
+    if review_of(place, graph.go_type(place.type_id)) is some(review) { found.push(review) }
   }
 
   found

@@ -4,12 +4,9 @@ import ./key_paths
 fn marked(name: Str) -> List<Text> {
   cases.Case { graph, root } = cases.load("methods", name)
   find(graph, expansion.expand(graph, root).places).map(review => {
-    reason = match review.reason {
-      :encoders(all) => all.map(encoder => "{encoder.receiver}.{encoder.method}").join(", ")
-      :opaque(opacity) => "{opacity.name}"
-    }
-
-    "{review.place.used_as.name} at '{key_paths.text(review.place.path)}': {reason}"
+    var reasons = review.encoders.map(encoder => "{encoder.receiver}.{encoder.method}")
+    if review.opacity is some(opacity) { reasons.push(opacity.name) }
+    "{review.place.used_as.name} at '{key_paths.text(review.place.path)}': {reasons.join(", ")}"
   })
 }
 
@@ -72,4 +69,9 @@ test "interfaces, and types that can't be encoded, are marked" {
     "value at 'Function': unsupported",
     "value at 'Method': interface",
   ]
+}
+
+test "a method is named even if JSON couldn't hold its type without it" {
+  expect marked("Set") == ["value at '': methods.Set.MarshalJSON"]
+  expect marked("PointerSet") == ["value at '': *methods.PointerSet.MarshalJSON, unsupported"]
 }

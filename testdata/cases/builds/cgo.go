@@ -18,3 +18,5 @@ type NamesC struct {
 	moment `json:"when"`
 	Moment `json:"-"`
 }
+
+type KeyedByC map[C.int]T

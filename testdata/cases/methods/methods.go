@@ -116,3 +116,10 @@ type Unusual struct {
 	Function func()
 	Method   marshaler
 }
+
+// encoding/json refuses a map like these, unless it calls the method.
+type Set map[Holder]bool
+type PointerSet map[Holder]bool
+
+func (Set) MarshalJSON() ([]byte, error)         { return nil, nil }
+func (*PointerSet) MarshalJSON() ([]byte, error) { return nil, nil }
