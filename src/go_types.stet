@@ -3,8 +3,8 @@
 pub type TypeId = distinct Int
 pub type FieldId = distinct Int
 
-// Types refer to each other by id, since they can be recursive. Aliases are resolved, and structs
-// that Go counts as identical have the same id.
+// Types refer to each other by id, since they can be recursive. Aliases are resolved, and embedded
+// structs that Go counts as identical have the same id.
 pub data Graph { types: List<GoType>, fields: List<Field> }
 
 // `encoders` is in the order that encoding/json tries them. A pointer has none here, as they're

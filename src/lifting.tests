@@ -39,6 +39,11 @@ test "a struct that's embedded twice cancels its own fields, but not those that 
   ]
 }
 
+test "embedded structs that are written alike are the same struct" {
+  expect outcome("Twice")
+    == ["published ID .First.Record.ID", "published Note .First.Record.audit.Note"]
+}
+
 test "a struct may embed itself" {
   expect outcome("Loop") == ["published ID .ID", "hidden ID .Loop.ID"]
 }

@@ -39,25 +39,37 @@ type knownType struct {
 	id     Int
 }
 
-// bucketOf gives the same key to identical named types, and to identical structs. go/types can
-// make several objects for one instance of a generic type, and they have to share an id.
-func bucketOf(t types.Type) any {
+// bucketOf gives the same key to the types that have to share an id if they're identical. go/types
+// can make several objects for one instance of a generic type. And encoding/json notices when it
+// lifts from the same struct twice, even if that was written out twice. Any other struct keeps an
+// id of its own, so that its fields keep their positions.
+func bucketOf(t types.Type, isEmbedded bool) any {
 	switch t := t.(type) {
 	case *types.Named:
 		return t.Origin()
 	case *types.Struct:
-		var names []string
-		for field := range t.Fields() {
-			names = append(names, field.Name())
+		if isEmbedded {
+			var names []string
+			for field := range t.Fields() {
+				names = append(names, field.Name())
+			}
+			return strings.Join(names, " ")
 		}
-		return strings.Join(names, " ")
+	case *types.Pointer:
+		if isEmbedded {
+			return embeddedPointer{t}
+		}
 	}
 	return t
 }
 
-func (b *graphBuilder) addType(t types.Type) Int {
+type embeddedPointer struct{ *types.Pointer }
+
+func (b *graphBuilder) addType(t types.Type) Int { return b.addTypeAs(t, false) }
+
+func (b *graphBuilder) addTypeAs(t types.Type, isEmbedded bool) Int {
 	t = types.Unalias(t)
-	bucket := bucketOf(t)
+	bucket := bucketOf(t, isEmbedded)
 	for _, known := range b.known[bucket] {
 		if types.Identical(known.goType, t) {
 			return known.id
@@ -68,7 +80,7 @@ func (b *graphBuilder) addType(t types.Type) Int {
 	id := len(b.graph.Types)
 	b.known[bucket] = append(b.known[bucket], knownType{t, id})
 	b.graph.Types = append(b.graph.Types, GoType{Name: nameOf(t), Encoders: b.encodersOf(t)})
-	shape := b.shapeOf(t)
+	shape := b.shapeOf(t, isEmbedded)
 	b.graph.Types[id].Shape = shape
 	return id
 }
@@ -127,7 +139,7 @@ func isMarshaler(method *types.Func) bool {
 		types.Identical(results.At(1).Type(), types.Universe.Lookup("error").Type())
 }
 
-func (b *graphBuilder) shapeOf(t types.Type) Shape {
+func (b *graphBuilder) shapeOf(t types.Type, isEmbedded bool) Shape {
 	switch t := t.Underlying().(type) {
 	case *types.Basic:
 		// Any other invalid type comes with an error.
@@ -139,7 +151,7 @@ func (b *graphBuilder) shapeOf(t types.Type) Shape {
 		}
 		return ShapeScalar{}
 	case *types.Pointer:
-		return ShapePointer{b.addType(t.Elem())}
+		return ShapePointer{b.addTypeAs(t.Elem(), isEmbedded)}
 	case *types.Slice:
 		return ShapeSlice{b.addType(t.Elem())}
 	case *types.Array:
@@ -179,7 +191,7 @@ func canBeKey(t types.Type) bool {
 }
 
 func (b *graphBuilder) addField(field *types.Var, tags string) Int {
-	typeID := b.addType(field.Type())
+	typeID := b.addTypeAs(field.Type(), field.Embedded())
 	b.graph.Fields = append(b.graph.Fields, Field{
 		Name:       field.Name(),
 		TypeID:     typeID,

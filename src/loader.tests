@@ -24,6 +24,12 @@ test "a field's position starts at the module's folder" {
   expect cases.load("loading", "Tags").declared_fields()[0].position == "loading/loading.go:4"
 }
 
+test "structs that are written alike keep their own positions" {
+  both = cases.load("loading", "Lookalikes")
+  expect both.type_of_field(0).declared_fields()[0].position == "loading/loading.go:28"
+  expect both.type_of_field(1).declared_fields()[0].position == "loading/loading.go:29"
+}
+
 test "identical instances of a generic type share an id" {
   ids = cases.load("loading", "Twins").declared_fields().map(field => field.type_id)
   expect ids[0] == ids[1] and ids[0] != ids[2]

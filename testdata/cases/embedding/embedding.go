@@ -44,3 +44,11 @@ type Loop struct {
 	*Loop
 	ID int
 }
+
+type First = struct{ Record }
+type Second = struct{ Record }
+
+type Twice struct {
+	First
+	*Second
+}

@@ -23,3 +23,8 @@ type Twins struct {
 }
 
 var Variable Tags
+
+type Lookalikes struct {
+	Home struct{ Street string }
+	Work struct{ Street string }
+}
