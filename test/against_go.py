@@ -3,7 +3,7 @@
 
 An argument chooses another seed.
 """
-import collections, json, os, pathlib, random, re, shutil, subprocess, sys
+import collections, functools, json, os, pathlib, random, re, shutil, subprocess, sys
 
 FAMILIES, FAMILY_SIZE, DEPTH = 250, 6, 5
 rng = random.Random(int(sys.argv[1]) if len(sys.argv) > 1 else 1)
@@ -11,12 +11,16 @@ rng = random.Random(int(sys.argv[1]) if len(sys.argv) > 1 else 1)
 NAMELESS_TAGS = [None] * 8 + ["-", ",omitempty", "it's"]
 TAGS = NAMELESS_TAGS + ["A", "B,omitempty", "a", "-,", "A.B", "*"]
 WRAPPERS = ["*%s", "[]%s", "map[string]%s", "*[1]%s", "map[string]*%s", "Box[*%s]", "*struct{ %s }"]
-# The last two are never called.
+# Fields often cancel in these.
+WRAPPERS += ["[]struct{ %s; Box[string]; Unnamed1 }", "map[string]struct{ %s; Lining; Box[Text] }"]
+WRAPPERS += ["*[1]struct{ %s; Unnamed1; Unnamed2 }", "map[string]struct{ %s; Unnamed1; Box[Text] }"]
+# The last three are never called.
 METHODS = [
     'MarshalJSON() ([]byte, error) { return []byte(`"METHOD"`), nil }',
     'MarshalText() ([]byte, error) { return []byte("METHOD"), nil }',
     "MarshalJSON() []byte { return nil }",
     "AppendText([]byte) ([]byte, error) { return nil, nil }",
+    "MarshalJSONTo(any) error { return nil }",
 ]
 
 
@@ -36,7 +40,7 @@ def family(number):
         earlier = names[:i]
         fields = []
         for field_name in rng.sample(["A", "B", "C", "D", "e"], rng.randint(0, 3)):
-            field_type = "string"
+            field_type = rng.choice(["string"] * 9 + ["any"])
             if (earlier or is_recursive) and rng.random() < 0.4:
                 target = rng.choice(names if is_recursive else earlier)
                 by_value = ["%s", "%s", "[1]%s"] if target in earlier else []
@@ -63,16 +67,16 @@ def family(number):
 
 def write_module():
     """Returns the names of the types."""
-    types = dict(pair for number in range(FAMILIES) for pair in family(number))
+    sources = dict(pair for number in range(FAMILIES) for pair in family(number))
     characters = [*range(0x250), 0x663, 0x20AC, 0x4E2D, 0xA7CB, 0x1F600]
     fields = [field(f"F{code} string", f"x{chr(code)}y") for code in characters]
-    types["EveryTag"] = f"type EveryTag struct {{ {'; '.join(fields)} }}\n"
+    sources["EveryTag"] = f"type EveryTag struct {{ {'; '.join(fields)} }}\n"
 
     os.mkdir("module")  # Go ignores a go.mod that's directly in TMPDIR, where a script starts.
     os.chdir("module")
     shutil.copytree(pathlib.Path(__file__).parent / "probe", "probe")
     pathlib.Path("go.mod").write_text("module random\n\ngo 1.24\n")
-    pathlib.Path("approved").write_text("".join(f"random.{name}\n" for name in types))
+    pathlib.Path("approved").write_text("".join(f"random.{name}\n" for name in sources))
     pathlib.Path("main.go").write_text(f"""package main
 import "random/probe"
 type Text = string
@@ -80,10 +84,10 @@ type Lining struct {{ D string }}
 type Box[T any] struct {{ Lining; C T }}
 type Unnamed1 = struct {{ Lining; B string }}
 type Unnamed2 = struct {{ Lining; B Text }}
-{"".join(types.values())}
-func main() {{ probe.Print({DEPTH}, {", ".join(f"new({name})" for name in types)}) }}
+{"".join(sources.values())}
+func main() {{ probe.Print({DEPTH}, {", ".join(f"new({name})" for name in sources)}) }}
 """, encoding="utf-8")
-    return list(types)
+    return list(sources)
 
 
 def steps(path):
@@ -96,11 +100,56 @@ def step_for(key):
     return key if re.fullmatch(r"[\w@$:-]+", key) else f'"{key}"'
 
 
+def target_of(type_id):
+    return types[type_id]["Elem"] if types[type_id]["Kind"] == "ptr" else type_id
+
+
+# `declaration` is the struct that declares the field, and its name there. A lower rank is better.
+Contender = collections.namedtuple("Contender", "chain declaration type_id rank")
+
+
+@functools.cache
+def lift(struct_id, passed=()):
+    """Tries every route through a struct's embedded structs that doesn't go round in a circle.
+
+    Returns the fields that want each name, and the embedded structs.
+    """
+    wanted, embedded = collections.defaultdict(list), set()
+    for field in types[struct_id]["Fields"]:
+        name, tag, target = field["Name"], field["TagName"], target_of(field["Type"])
+        embeds_struct = field["IsEmbedded"] and types[target]["Kind"] == "struct"
+        if field["IsSkipped"] or not (field["IsExported"] or embeds_struct):
+            continue
+        if tag or not embeds_struct:
+            rank = (len(passed), not tag)
+            wanted[tag or name].append(Contender(f".{name}", (struct_id, name), field["Type"], rank))
+            continue
+        embedded.add(target)
+        if target not in (*passed, struct_id):
+            lifted, deeper = lift(target, (*passed, struct_id))
+            embedded |= deeper
+            for key, rivals in lifted.items():
+                wanted[key] += [rival._replace(chain=f".{name}{rival.chain}") for rival in rivals]
+    return wanted, embedded
+
+
+def follow(type_id, origin):
+    """Yields the struct and the field for each name in a chain such as T.A.B."""
+    for name in origin.split(".")[1:]:
+        while types[type_id]["Kind"] != "struct":
+            type_id = types[type_id]["Elem"]
+        [field] = [field for field in types[type_id]["Fields"] if field["Name"] == name]
+        yield type_id, field
+        type_id = field["Type"]
+
+
 class Section:
     """What the report says of one type."""
 
-    def __init__(self, text):
-        self.origins, self.repeats, self.reviews, self.lost = {}, {}, set(), set()
+    def __init__(self, text, root):
+        self.root, self.origins, self.repeats, self.reviews = root, {}, {}, set()
+        self.lost, self.hidden = collections.defaultdict(list), collections.defaultdict(list)
+        self.routes, self.visited = [], set()
         for line in text.split("\n")[1:]:
             if row := re.match(r'  (\w+) +(\(whole value\)|(?:"[^"]*"|\S)+) +(\S+)', line):
                 status, path = row[1], steps(row[2])
@@ -108,19 +157,81 @@ class Section:
                 if status == "UNAPPROVED":
                     assert path not in self.origins, f"{path} is listed twice"
                     self.origins[path] = row[3]
+                    self.routes.append((row[3], []))
                 elif status == "REVIEW":
                     self.reviews.add(path)
-                elif status == "lost":
-                    self.lost.add(path)
+                else:
+                    {"lost": self.lost, "hidden": self.hidden}[status][path].append(row[3])
             elif repeat := re.match(r" +repeats the keys of (.*)", line):
                 del self.origins[path]
                 self.repeats[path[:-1]] = steps(repeat[1])
+            elif through := re.match(r" +through (\w+ \w+) \(main\.go:\d+\)$", line):
+                self.routes[-1][1].append(through[1])
 
-    def check(self, document):
+    def check(self, document, name):
         real_keys = set(self.walk(document, (), False))
-        assert not self.lost & real_keys, "a lost key appears"
+        assert not self.lost.keys() & real_keys, "a lost key appears"
         for path, origin in self.origins.items():
             assert path in real_keys or origin.count(".") > DEPTH, f"{path} doesn't appear"
+
+        for origin, shown in self.routes:
+            fields = [field for _, field in follow(self.root, origin)][:-1]
+            route = [f"{'embedded' if f['IsEmbedded'] else 'field'} {f['Name']}" for f in fields]
+            assert shown == route, f"{origin} is reached through {route}"
+
+        self.check_value(document, self.root, (), name)
+        for path, origins in self.lost.items():
+            assert path in self.visited or origins[0].count(".") > DEPTH, f"{path} isn't lost"
+
+    def check_value(self, value, type_id, path, chain):
+        """Checks the reviews and the dropped fields for a value whose Go type is known."""
+        kind, inner = types[type_id]["Kind"], types[type_id]["Elem"]
+        if value is None:
+            return
+        if kind == "ptr":
+            return self.check_value(value, inner, path, chain)
+
+        is_expanded = value != "METHOD" and path not in self.repeats
+        used = {type_id} | (lift(type_id)[1] if is_expanded else set())
+        needs_review = kind == "interface" or any(types[each]["HasMethod"] for each in used)
+        assert (path in self.reviews) == needs_review, f"{path} needs review: {needs_review}"
+        seen["interface"] += kind == "interface"
+        if not is_expanded:
+            return
+
+        if kind in ["slice", "array"]:
+            self.check_value(value[0], inner, path + ("[]",), chain)
+        elif kind == "map":
+            self.check_value(value["MAP KEY"], inner, path + ("*",), chain)
+        for key, rivals in lift(type_id)[0].items():
+            self.check_name(value, key, rivals, path + (step_for(key),), chain)
+
+    def check_name(self, parent, key, rivals, path, chain):
+        """Checks the fields that want one name. The encoder has decided whether one gets it."""
+        best_rank = min(rival.rank for rival in rivals)
+        best = {chain + rival.chain: rival for rival in rivals if rival.rank == best_rank}
+        if key in parent:
+            listed = [self.origins[path]]
+        elif min(best).count(".") <= DEPTH:
+            listed = self.lost.get(path, [])
+            assert len(listed) >= 2, f"{path} doesn't appear, and isn't listed as lost"
+            seen["lost in an array"] += "[]" in path
+            seen["lost in a map"] += "*" in path
+        else:
+            return  # The probe may have left it empty.
+
+        self.visited.add(path)
+        assert set(listed) <= best.keys(), f"{path} is wanted most by {list(best)}"
+        assert self.declarations(listed) == {rival.declaration for rival in best.values()}, \
+            f"one of {list(best)} isn't listed"
+        everything = self.declarations(listed + self.hidden.get(path, []))
+        assert everything == {rival.declaration for rival in rivals}, f"{path} has other rivals"
+        if key in parent:
+            self.check_value(parent[key], best[listed[0]].type_id, path, listed[0])
+
+    def declarations(self, origins):
+        ends = [list(follow(self.root, origin))[-1] for origin in origins]
+        return {(struct_id, field["Name"]) for struct_id, field in ends}
 
     def walk(self, value, path, is_repeat):
         """Checks that the report covers a value, and yields the paths of its keys."""
@@ -151,15 +262,20 @@ def output_of(*command, exit_code=0):
 
 seen = collections.Counter()
 names = write_module()
-documents = output_of("go", "run", ".").split("\n")
+*documents, table = output_of("go", "run", ".").split("\n")
+types, roots = json.loads(table)["Types"], json.loads(table)["Roots"]
 go_root = output_of("go", "env", "GOROOT")
 report = output_of(os.environ["PROGRAM"], ".", "approved", "--goroot", go_root, exit_code=1)
-for name, document, section in zip(names, documents, report.split("\n\n")[:-1], strict=True):
+sections = report.split("\n\n")[:-1]
+for name, root, document, section in zip(names, roots, documents, sections, strict=True):
     try:
-        Section(section).check(json.loads(document))
+        Section(section, root).check(json.loads(document), name)
     except AssertionError as problem:
         sys.exit(f"{name}: {problem}\n{section[:4000]}\n{document[:4000]}")
 
-for kind in ["UNAPPROVED", "lost", "hidden", "repeat", "method"]:
+for kind in [
+    "UNAPPROVED", "lost", "lost in an array", "lost in a map", "hidden", "repeat", "method",
+    "interface",
+]:
     assert seen[kind] >= 100, f"too few cases of {kind}: {seen}"
 print(dict(seen))

@@ -8,14 +8,22 @@ import (
 )
 
 // Print writes a line of JSON for each value's type. Each string in it is the chain of fields that
-// holds that string. Chains of up to depth fields are all filled in.
+// holds that string. Chains of up to depth fields are all filled in. A last line describes the
+// types.
 func Print(depth int, pointers ...any) {
+	types := table{ids: map[reflect.Type]int{}}
 	for _, pointer := range pointers {
 		value := reflect.ValueOf(pointer).Elem()
 		fill(value, value.Type().Name(), depth, false)
-		if err := json.NewEncoder(os.Stdout).Encode(value.Interface()); err != nil {
-			panic(err)
-		}
+		printLine(value.Interface())
+		types.Roots = append(types.Roots, types.add(value.Type()))
+	}
+	printLine(types)
+}
+
+func printLine(value any) {
+	if err := json.NewEncoder(os.Stdout).Encode(value); err != nil {
+		panic(err)
 	}
 }
 
@@ -25,6 +33,8 @@ func fill(value reflect.Value, chain string, depth int, isEmbedded bool) {
 	switch value.Kind() {
 	case reflect.String:
 		value.SetString(chain)
+	case reflect.Interface:
+		value.Set(reflect.ValueOf(chain))
 	case reflect.Struct:
 		for i := range value.NumField() {
 			field := value.Type().Field(i)
