@@ -99,11 +99,11 @@ fn Walk.visit_object(edit self, graph: Graph, place: Place) {
 
 fn Walk.visit_members(edit self, graph: Graph, place: Place) {
   lifting.Flattened { members, embedded } = lifting.flatten(graph, place.type_id)
-  for (type_id, through) in embedded {
+  for source in embedded {
     @found.places.push(Place {
-      type_id,
+      type_id: source.type_id,
       path: place.path,
-      chain: place.chain + through,
+      chain: place.chain + source.through,
       used_as: :embedded,
     })
   }
