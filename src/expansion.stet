@@ -1,7 +1,10 @@
 // Expands a published type into every key that its JSON can have.
+import ./encoding_rules { shape_of }
+import ./expansion_rules { dropped_is_real, is_real_key, key_is_real, lists_nothing_false }
 import ./go_types { Chain, Graph, TypeId }
 import ./key_paths { KeyPath, Step }
 import ./lifting
+import ./routes { calls_method, is_object, is_reached, is_value_of, leads_to, wins }
 
 // For a path that ends in **, `repeats` is the enclosing object whose keys appear again there.
 pub data Key { path: KeyPath, chain: Chain, repeats: KeyPath? = none }
@@ -31,6 +34,8 @@ pub data Place {
 
 // Whether a method is sure to encode the value, so that its fields say nothing about its keys.
 fn Place.is_encoded_by_method(self, graph: Graph) -> Bool {
+  claim result == calls_method(graph, self)
+
   graph.go_type(@type_id).encoders.any(encoder => match encoder.called {
     :always => true
     :if_addressable => @is_addressable
@@ -49,16 +54,23 @@ fn Place.below(self, step: Step, type_id: TypeId) -> Place {
 }
 
 pub fn expand(graph: Graph, root: TypeId) -> Expansion {
-  var walk = Walk {}
+  claim lists_nothing_false(graph, root, result)
+
+  proof routes.root_is_reached(graph, root)
+  var walk = Walk { root: proof_only(root) }
   walk.visit(graph, Place { type_id: root })
   walk.found
 }
 
 // `enclosing` has the structs and maps that the walk is inside.
-type Walk { found: Expansion = Expansion {}, enclosing: List<Place> = [] }
+type Walk { root: ProofOnly<TypeId>, found: Expansion = Expansion {}, enclosing: List<Place> = [] }
 
 // `wrappers` has the pointers, slices and arrays that were passed since the last key.
 fn Walk.visit(edit self, graph: Graph, place: Place, wrappers: [TypeId] = []) {
+  proved require place.used_as is :value and is_reached(graph, @root, place)
+  proved require lists_nothing_false(graph, @root, @found)
+  claim @root == old @root and lists_nothing_false(graph, @root, @found)
+
   // A type such as `type Nest []Nest` goes on for ever, and never comes to a key.
   if wrappers.has(place.type_id) { return }
 
@@ -73,10 +85,16 @@ fn Walk.visit(edit self, graph: Graph, place: Place, wrappers: [TypeId] = []) {
     :array(item) => place.below(:item, item)
   }
 
+  proof routes.next_is_reached(graph, @root, place, inner)
   @visit(graph, inner, wrappers + [place.type_id])
 }
 
 fn Walk.visit_object(edit self, graph: Graph, place: Place) {
+  proved require place.used_as is :value and is_reached(graph, @root, place)
+  proved require is_object(graph, place.type_id) and not calls_method(graph, place)
+  proved require lists_nothing_false(graph, @root, @found)
+  claim @root == old @root and lists_nothing_false(graph, @root, @found)
+
   if @enclosing.first_where(outer => place.repeats(outer)) is some(outer) {
     @found.keys.push(Key { path: place.path + [:repeat], chain: place.chain, repeats: outer.path })
     return
@@ -89,7 +107,9 @@ fn Walk.visit_object(edit self, graph: Graph, place: Place) {
       used_as: :map_key,
     })
 
-    @visit_key(graph, Place { ..place.below(:map_key, value), is_addressable: false })
+    inner = Place { ..place.below(:map_key, value), is_addressable: false }
+    proof key_is_real(graph, @root, place, inner)
+    @visit_key(graph, inner)
   } else {
     @visit_members(graph, place)
   }
@@ -98,6 +118,11 @@ fn Walk.visit_object(edit self, graph: Graph, place: Place) {
 }
 
 fn Walk.visit_members(edit self, graph: Graph, place: Place) {
+  proved require place.used_as is :value and is_reached(graph, @root, place)
+  proved require shape_of(graph, place.type_id) is :struct(_) and not calls_method(graph, place)
+  proved require lists_nothing_false(graph, @root, @found)
+  claim @root == old @root and lists_nothing_false(graph, @root, @found)
+
   lifting.Flattened { members, embedded } = lifting.flatten(graph, place.type_id)
   for source in embedded {
     @found.places.push(Place {
@@ -109,6 +134,8 @@ fn Walk.visit_members(edit self, graph: Graph, place: Place) {
   }
 
   for at, fate in lifting.fates(members) {
+    invariant @root == old @root and lists_nothing_false(graph, @root, @found)
+
     member = members[at]
     path = place.path + [:key(member.name)]
     chain = place.chain + member.chain()
@@ -116,17 +143,31 @@ fn Walk.visit_members(edit self, graph: Graph, place: Place) {
       :published => {
         type_id = graph.field(member.field).type_id
         is_addressable = place.is_addressable or member.is_behind_pointer(graph)
-        @visit_key(graph, Place { type_id, path, chain, is_addressable })
+        inner = Place { type_id, path, chain, is_addressable }
+        prove wins(members, at) and is_value_of(graph, place, member, inner)
+        proof key_is_real(graph, @root, place, inner)
+        @visit_key(graph, inner)
       }
-      :canceled(by) =>
-        @found.lost.push(Dropped { path, chain, rival: place.chain + members[by].chain() })
-      :hidden(by) =>
-        @found.hidden.push(Dropped { path, chain, rival: place.chain + members[by].chain() })
+      :canceled(by) => {
+        field = Dropped { path, chain, rival: place.chain + members[by].chain() }
+        proof dropped_is_real(graph, @root, place, at, field, is_lost: true)
+        @found.lost.push(field)
+      }
+      :hidden(by) => {
+        field = Dropped { path, chain, rival: place.chain + members[by].chain() }
+        proof dropped_is_real(graph, @root, place, at, field, is_lost: false)
+        @found.hidden.push(field)
+      }
     }
   }
 }
 
 fn Walk.visit_key(edit self, graph: Graph, place: Place) {
+  proved require place.used_as is :value and is_reached(graph, @root, place)
+  proved require is_real_key(graph, @root, Key { path: place.path, chain: place.chain })
+  proved require lists_nothing_false(graph, @root, @found)
+  claim @root == old @root and lists_nothing_false(graph, @root, @found)
+
   @found.keys.push(Key { path: place.path, chain: place.chain })
   @visit(graph, place)
 }
