@@ -1,10 +1,16 @@
 // Expands a published type into every key that its JSON can have.
 import ./encoding_rules { shape_of }
-import ./expansion_rules { dropped_is_real, is_real_key, key_is_real, lists_nothing_false }
+import ./expansion_rules {
+  accounts_for, covers, dropped_is_real, is_endless, is_listed, stands_in_for, has_key, is_opened,
+  is_real_key, is_repeated, key_is_real, lists_nothing_false,
+}
 import ./go_types { Chain, Graph, TypeId }
 import ./key_paths { KeyPath, Step }
 import ./lifting
-import ./routes { calls_method, is_object, is_reached, is_value_of, leads_to, wins }
+import ./routes { calls_method, is_object, is_reached, is_value_of, wins }
+import ./walk_proofs {
+  advances, advances_on, encloses, is_finished, is_visited, stays_accounted, stays_opened, wrap,
+}
 
 // For a path that ends in **, `repeats` is the enclosing object whose keys appear again there.
 pub data Key { path: KeyPath, chain: Chain, repeats: KeyPath? = none }
@@ -56,9 +62,35 @@ fn Place.below(self, step: Step, type_id: TypeId) -> Place {
 pub fn expand(graph: Graph, root: TypeId) -> Expansion {
   claim lists_nothing_false(graph, root, result)
 
+  // Wherever the encoder can get to is listed, unless a ** stands for it or it can't lead to a key.
+  claim every place: Place {
+    if is_reached(graph, root, place) {
+      is_listed(graph, result, place)
+        or is_endless(graph, place.type_id)
+        or any key in result.keys { stands_in_for(key, place.path) }
+    }
+  } by {
+    walk_proofs.misses_no_place(graph, root, result, place)
+  }
+
+  // Neither of those hides anything. However deep a value is, one with all of its keys is listed.
+  claim every place: Place {
+    if is_reached(graph, root, place) {
+      any listed in result.places { covers(listed, place) and is_listed(graph, result, listed) }
+    }
+  } by {
+    walk_proofs.misses_no_place(graph, root, result, place)
+  }
+
+  // The object that a ** names has every key that it stands for.
+  claim every place in result.places {
+    is_listed(graph, result, place) or place.used_as is not :value or is_repeated(result, place)
+  }
+
   proof routes.root_is_reached(graph, root)
   var walk = Walk { root: proof_only(root) }
   walk.visit(graph, Place { type_id: root })
+  prove walk_proofs.is_complete(graph, root, walk.found)
   walk.found
 }
 
@@ -69,7 +101,10 @@ type Walk { root: ProofOnly<TypeId>, found: Expansion = Expansion {}, enclosing:
 fn Walk.visit(edit self, graph: Graph, place: Place, wrappers: [TypeId] = []) {
   proved require place.used_as is :value and is_reached(graph, @root, place)
   proved require lists_nothing_false(graph, @root, @found)
+  proved require encloses(@found, @enclosing, place) and wrap(graph, @found, wrappers, place)
   claim @root == old @root and lists_nothing_false(graph, @root, @found)
+  claim @enclosing == old @enclosing and advances(graph, old @found, @found)
+  claim is_visited(graph, @found, place) and if wrappers.size == 0 { @found.places.has(place) }
 
   // A type such as `type Nest []Nest` goes on for ever, and never comes to a key.
   if wrappers.has(place.type_id) { return }
@@ -93,7 +128,10 @@ fn Walk.visit_object(edit self, graph: Graph, place: Place) {
   proved require place.used_as is :value and is_reached(graph, @root, place)
   proved require is_object(graph, place.type_id) and not calls_method(graph, place)
   proved require lists_nothing_false(graph, @root, @found)
+  proved require encloses(@found, @enclosing, place) and @found.places.has(place)
   claim @root == old @root and lists_nothing_false(graph, @root, @found)
+  claim @enclosing == old @enclosing and advances(graph, old @found, @found)
+  claim is_opened(graph, @found, place) or is_repeated(@found, place)
 
   if @enclosing.first_where(outer => place.repeats(outer)) is some(outer) {
     @found.keys.push(Key { path: place.path + [:repeat], chain: place.chain, repeats: outer.path })
@@ -121,10 +159,28 @@ fn Walk.visit_members(edit self, graph: Graph, place: Place) {
   proved require place.used_as is :value and is_reached(graph, @root, place)
   proved require shape_of(graph, place.type_id) is :struct(_) and not calls_method(graph, place)
   proved require lists_nothing_false(graph, @root, @found)
+  proved require every outer in @enclosing {
+    @found.places.has(outer) and outer.used_as is :value and outer.path.is_prefix_of(place.path)
+  }
+
   claim @root == old @root and lists_nothing_false(graph, @root, @found)
+  claim @enclosing == old @enclosing and advances(graph, old @found, @found)
+  claim is_opened(graph, @found, place)
 
   lifting.Flattened { members, embedded } = lifting.flatten(graph, place.type_id)
-  for source in embedded {
+  for at, source in embedded {
+    invariant @root == old @root and lists_nothing_false(graph, @root, @found)
+    invariant @enclosing == old @enclosing and walk_proofs.extends(old @found, @found)
+    invariant every listed in @found.places {
+      (old @found).places.has(listed) or listed.used_as is :embedded
+    }
+
+    invariant every i in 0..at {
+      any listed in @found.places {
+        listed.type_id == embedded[i].type_id and listed.path == place.path
+      }
+    }
+
     @found.places.push(Place {
       type_id: source.type_id,
       path: place.path,
@@ -135,7 +191,16 @@ fn Walk.visit_members(edit self, graph: Graph, place: Place) {
 
   for at, fate in lifting.fates(members) {
     invariant @root == old @root and lists_nothing_false(graph, @root, @found)
+    invariant @enclosing == old @enclosing and advances(graph, old @found, @found)
+    invariant every source in embedded {
+      any listed in @found.places {
+        listed.type_id == source.type_id and listed.path == place.path
+      }
+    }
 
+    invariant every i in 0..at { accounts_for(graph, @found, place, i) }
+
+    spec before = @found
     member = members[at]
     path = place.path + [:key(member.name)]
     chain = place.chain + member.chain()
@@ -159,6 +224,14 @@ fn Walk.visit_members(edit self, graph: Graph, place: Place) {
         @found.hidden.push(field)
       }
     }
+
+    prove advances(graph, before, @found)
+    proof advances_on(graph, old @found, before, @found)
+    prove every i in 0..at { accounts_for(graph, @found, place, i) } by {
+      stays_accounted(graph, before, @found, place, i)
+    }
+
+    prove accounts_for(graph, @found, place, at)
   }
 }
 
@@ -166,7 +239,10 @@ fn Walk.visit_key(edit self, graph: Graph, place: Place) {
   proved require place.used_as is :value and is_reached(graph, @root, place)
   proved require is_real_key(graph, @root, Key { path: place.path, chain: place.chain })
   proved require lists_nothing_false(graph, @root, @found)
+  proved require encloses(@found, @enclosing, place)
   claim @root == old @root and lists_nothing_false(graph, @root, @found)
+  claim @enclosing == old @enclosing and advances(graph, old @found, @found)
+  claim @found.places.has(place) and has_key(@found, place)
 
   @found.keys.push(Key { path: place.path, chain: place.chain })
   @visit(graph, place)

@@ -1,10 +1,12 @@
 // Says what a right expansion is, in words that only claims use.
-import ./encoding_rules { shape_of }
+import ./encoding_rules { behind_pointer, shape_of }
 import ./expansion { Dropped, Expansion, Key, Place }
 import ./go_types { Graph, TypeId }
+import ./key_paths { Step }
+import ./lifting
 import ./routes {
-  calls_method, cancels, chain_to, flattened, is_hidden_by, is_object, is_path_to, is_reached,
-  leads_to,
+  calls_method, cancels, chain_to, flattened, holds, is_hidden_by, is_object, is_path_to,
+  is_reached, is_value_of, leads_to, wins,
 }
 
 // Whether the encoder can write this key, from the field at the end of its chain. For a **, it's
@@ -58,6 +60,94 @@ pub spec fn lists_nothing_false(graph: Graph, root: TypeId, found: Expansion) ->
   (every key in found.keys { is_real_key(graph, root, key) })
     and (every field in found.lost { is_really_dropped(graph, root, field, is_lost: true) })
     and every field in found.hidden { is_really_dropped(graph, root, field, is_lost: false) }
+}
+
+pub spec fn has_key(found: Expansion, place: Place) -> Bool {
+  found.keys.has(Key { path: place.path, chain: place.chain })
+}
+
+// Whether a member of the struct at `outer` is listed as it should be: as a key, hidden or lost.
+pub spec fn accounts_for(graph: Graph, found: Expansion, outer: Place, at: Int) -> Bool {
+  opaque
+  members = flattened(graph, outer.type_id).members
+  member = members.get(at) else return false
+  if wins(members, at) {
+    any inner in found.places {
+      is_value_of(graph, outer, member, inner) and has_key(found, inner)
+    }
+  } else if any rival in members { lifting.outranks(rival, member) } {
+    any field in found.hidden { shows_dropped(graph, outer, at, field, is_lost: false) }
+  } else {
+    any field in found.lost { shows_dropped(graph, outer, at, field, is_lost: true) }
+  }
+}
+
+// Whether all that's directly in a map or a struct is listed, with the types that it depends on.
+pub spec fn is_opened(graph: Graph, found: Expansion, outer: Place) -> Bool {
+  opaque
+  if shape_of(graph, outer.type_id) is :map(key, _) {
+    return (any inner in found.places { holds(graph, outer, inner) and has_key(found, inner) })
+      and any listed in found.places {
+        listed.type_id == behind_pointer(graph, key) and listed.path == outer.path + [:map_key]
+      }
+  }
+
+  flat = flattened(graph, outer.type_id)
+  (every at in 0..flat.members.size { accounts_for(graph, found, outer, at) })
+    and every source in flat.embedded {
+      any listed in found.places {
+        listed.type_id == source.type_id and listed.path == outer.path
+      }
+    }
+}
+
+// Whether the encoder writes no key for `place` that it doesn't write for `listed`.
+pub spec fn covers(listed: Place, place: Place) -> Bool {
+  listed.used_as is :value
+    and listed.type_id == place.type_id
+    and (place.is_addressable or not listed.is_addressable)
+}
+
+// Whether a ** at `place` names an object further out that covers it.
+pub spec fn is_repeated(found: Expansion, place: Place) -> Bool {
+  any outer in found.places {
+    covers(outer, place)
+      and outer.path.is_prefix_of(place.path)
+      and outer.path.size < place.path.size
+      and any key in found.keys {
+        key.path == place.path + [:repeat]
+          and key.chain == place.chain
+          and key.repeats == outer.path
+      }
+  }
+}
+
+// Whether `key` is a ** that stands for the keys of the value at `path`.
+pub spec fn stands_in_for(key: Key, path: [Step]) -> Bool {
+  key.repeats is not none
+    and key.path.last() is some(:repeat)
+    and key.path[..key.path.size - 1].is_prefix_of(path)
+}
+
+// Whether the value at `place`, and all that's directly in it, is listed at that very path.
+pub spec fn is_listed(graph: Graph, found: Expansion, place: Place) -> Bool {
+  found.places.has(place)
+    and if is_object(graph, place.type_id) and not calls_method(graph, place) {
+      is_opened(graph, found, place)
+    }
+}
+
+pub spec fn wrapped_type(graph: Graph, id: TypeId) -> TypeId? {
+  if shape_of(graph, id) is :pointer(inner) | :slice(inner) | :array(inner) { inner } else { none }
+}
+
+// Whether a type is pointers, slices and arrays all the way down, as `type Nest []Nest` is.
+pub spec fn is_endless(graph: Graph, id: TypeId) -> Bool {
+  any cycle: List<TypeId> {
+    cycle.has(id) and every each in cycle {
+      wrapped_type(graph, each) is some(inner) and cycle.has(inner)
+    }
+  }
 }
 
 pub proof fn key_is_real(graph: Graph, root: TypeId, outer: Place, inner: Place) {
