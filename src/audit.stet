@@ -1,10 +1,15 @@
 // Compares a published type's keys with its approved ones, and decides whether the audit passes.
 import ./approvals { Approval }
-import ./expansion { Dropped, Expansion, Key }
-import ./go_types { Graph }
+import ./expansion { Dropped, Expansion, Key, Place }
+import ./expansion_rules {
+  accounts_for, is_listed, is_opened, is_real_key, shows_dropped, stands_in_for,
+}
+import ./go_types { Graph, TypeId }
 import ./key_paths { KeyPath }
 import ./loader { TypeName }
 import ./reviews { Review }
+import ./routes { calls_method, cancels, flattened, is_object, is_reached, leads_to }
+import ./encoding_rules { shape_of }
 
 pub data CheckedKey { key: Key, is_approved: Bool }
 
@@ -17,7 +22,71 @@ pub data Audit {
   unused: List<KeyPath>,  // Approved, but not found, so a new field could take one unnoticed.
 }
 
-pub fn compare(graph: Graph, found: Expansion, approval: Approval) -> Audit {
+// Whether the value at `path` is inside a recursive type, where a ** stands for its keys.
+pub spec fn Audit.repeats_at(self, path: KeyPath) -> Bool {
+  any checked in @keys { stands_in_for(checked.key, path) }
+}
+
+pub fn of_type(graph: Graph, root: TypeId, approval: Approval) -> Audit {
+  // No key gets out unnoticed: it's on the list, or it's reported with the chain that exposes it.
+  claim every outer: Place {
+    every inner: Place {
+      if is_reached(graph, root, outer)
+          and is_object(graph, outer.type_id)
+          and leads_to(graph, outer, inner) {
+        result.repeats_at(outer.path) or any checked in result.keys {
+          checked.key.path == inner.path
+            and checked.key.chain == inner.chain
+            and checked.is_approved == approval.keys.has(inner.path)
+        }
+      }
+    }
+  }
+
+  // Nobody is sent after a key that the encoder can't write.
+  claim every checked in result.keys { is_real_key(graph, root, checked.key) }
+
+  // No field is canceled in silence, however it's nested.
+  claim every outer: Place {
+    every at: Size {
+      every rival: Size {
+        if is_reached(graph, root, outer)
+            and shape_of(graph, outer.type_id) is :struct(_)
+            and not calls_method(graph, outer)
+            and cancels(flattened(graph, outer.type_id).members, at, rival) {
+          result.repeats_at(outer.path)
+            or any field in result.lost { shows_dropped(graph, outer, at, field, is_lost: true) }
+        }
+      }
+    }
+  }
+
+  // No method or interface writes to the feed without a review, however deep it is.
+  claim every place: Place {
+    if is_reached(graph, root, place)
+        and graph.types.get(Int(place.type_id)) is some(go_type)
+        and reviews.needs_review(go_type) {
+      any review in result.to_review { review.place.type_id == place.type_id }
+    }
+  }
+
+  found = expansion.expand(graph, root)
+  prove every outer: Place {
+    every inner: Place {
+      if is_object(graph, outer.type_id)
+          and is_listed(graph, found, outer)
+          and leads_to(graph, outer, inner) {
+        expansion_rules.has_key(found, inner)
+      }
+    }
+  } by {
+    expansion_rules.lists_key(graph, found, outer, inner)
+  }
+
+  compare(graph, found, approval)
+}
+
+fn compare(graph: Graph, found: Expansion, approval: Approval) -> Audit {
   // Every key is kept with its chain, and is approved only if its whole path is on the list.
   claim result.keys.size == found.keys.size
   claim every at, key in found.keys {

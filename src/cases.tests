@@ -2,7 +2,6 @@
 import grants
 import ./approvals
 import ./audit { Audit }
-import ./expansion
 import ./go_types { Field, Graph, TypeId }
 import ./loader { Loader, TypeName }
 
@@ -19,7 +18,7 @@ pub fn load(folder: Str, name: Str, build_tags: [Text] = []) -> Case {
 pub fn audited(folder: Str, name: Str, keys: [Str]) -> Audit {
   Case { graph, root } = load(folder, name)
   approved = approvals.parse("{folder}.{name}\n {keys.join("\n ")}")
-  audit.compare(graph, expansion.expand(graph, root), approved[0])
+  audit.of_type(graph, root, approved[0])
 }
 
 pub fn Case.declared_names(self) -> List<Text> { @declared_fields().map(field => field.name) }

@@ -5,7 +5,6 @@ import io
 import system
 import ./approvals { Approval }
 import ./audit { Audit, Verdict }
-import ./expansion
 import ./loader { Loaded, Loader }
 import ./report
 
@@ -56,7 +55,7 @@ fn run(options: Options) -> Verdict {
 
   var audits = List<Audit>()
   for at, approval in approved {
-    audited = audit.compare(graph, expansion.expand(graph, roots[at]), approval)
+    audited = audit.of_type(graph, roots[at], approval)
     print("{report.section(graph, audited)}\n")
     audits.push(audited)
   }
