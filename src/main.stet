@@ -50,11 +50,27 @@ fn print(text: Str) {
 }
 
 fn run(options: Options) -> Verdict {
+  // There's no verdict unless the list and the source were read, and the report was written.
+  claim if succeeds { Loader.load returned _ and io.write_stdout never failed }
+
+  // There's an audit for each type on the list, and any one of them can keep the run from passing.
+  claim if succeeds {
+    any read_approvals(_) returned approved { audit.of_type.calls.size == approved.size }
+  }
+
+  claim if succeeds and result is :passed {
+    every audit.of_type(_, _, _) returned audited {
+      audited.to_review.size == 0 and every checked in audited.keys { checked.is_approved }
+    }
+  }
+
   approved = read_approvals(options.approved)
   Loaded { graph, roots } = load_types(options, approved)
 
   var audits = List<Audit>()
   for at, approval in approved {
+    invariant audit.of_type.calls.size == at
+
     audited = audit.of_type(graph, roots[at], approval)
     print("{report.section(graph, audited)}\n")
     audits.push(audited)
@@ -65,6 +81,11 @@ fn run(options: Options) -> Verdict {
 }
 
 fn main() -> u8 {
+  claim if run called { (result == 0) == (run returned :passed) }
+  claim if run returned :failed { result == 1 }
+  claim if run returned :needs_review { result == 3 }
+  claim if run failed _ { result == 2 }
+
   options = cli.read<Options>("fieldaudit") catch e { return cli.report(e) }
   verdict = run(options) catch failure {
     return io.report(2, "fieldaudit: {system.unquoted_line(failure.message)}")

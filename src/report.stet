@@ -102,6 +102,9 @@ table headline(verdict: Verdict) -> Str {
 }
 
 pub fn summary(audits: [Audit]) -> Text {
+  claim result.starts_with("PASSED") == (audit.verdict(audits) is :passed)
+  claim result.starts_with("FAILED") == (audit.verdict(audits) is :failed)
+
   keys = audits.sum(audited => audited.keys.size)
   unapproved = audits.sum(audited => audited.keys.count(checked => not checked.is_approved))
   lost = audits.sum(audited => audited.lost.size)
