@@ -35,6 +35,13 @@ test "identical instances of a generic type share an id" {
   expect ids[0] == ids[1] and ids[0] != ids[2]
 }
 
+// The proofs that no field is offered twice rely on this.
+test "each field belongs to one struct, even if Go shares it between types" {
+  graph = each(cases.load("loading", "Sharers"), cases.load("embedding", "Twice")).graph
+  ids = graph.types.flat_map(go_type => if go_type.shape is :struct(fields) { fields } else { [] })
+  expect ids.map(id => Int(id)).sorted() == List.filled_by(graph.fields.size, at => Int(at))
+}
+
 test "a generic type needs its type arguments" {
   box = cases.load("loading", "Box[Tags]")
   expect box.graph.go_type(box.root).name == "loading.Box[loading.Tags]"

@@ -8,6 +8,7 @@ import collections, functools, json, os, pathlib, random, re, shutil, subprocess
 FAMILIES, FAMILY_SIZE, DEPTH = 250, 6, 5
 rng = random.Random(int(sys.argv[1]) if len(sys.argv) > 1 else 1)
 
+PATH = r'(?:"[^"]*"|\S)+'  # As the report writes it.
 NAMELESS_TAGS = [None] * 8 + ["-", ",omitempty", "it's"]
 TAGS = NAMELESS_TAGS + ["A", "B,omitempty", "a", "-,", "A.B", "*"]
 WRAPPERS = ["*%s", "[]%s", "map[string]%s", "*[1]%s", "map[string]*%s", "Box[*%s]", "*struct{ %s }"]
@@ -151,7 +152,7 @@ class Section:
         self.lost, self.hidden = collections.defaultdict(list), collections.defaultdict(list)
         self.routes, self.visited = [], set()
         for line in text.split("\n")[1:]:
-            if row := re.match(r'  (\w+) +(\(whole value\)|(?:"[^"]*"|\S)+) +(\S+)', line):
+            if row := re.match(rf"  (\w+) +(\(whole value\)|{PATH}) +(\S+)", line):
                 status, path = row[1], steps(row[2])
                 seen[status] += 1
                 if status == "UNAPPROVED":
@@ -254,6 +255,28 @@ class Section:
                 yield from self.walk(inner, below, is_repeat)
 
 
+def check_approving(names, sections):
+    """Copies about half of the keys from the report to the list, and expects just those to pass."""
+    lines, expected = [], []
+    for name, section in zip(names, sections):
+        lines.append(f"random.{name}\n")
+        for key in re.findall(f"^  UNAPPROVED +({PATH})", section, re.MULTILINE):
+            status = rng.choice(["approved", "UNAPPROVED"])
+            expected.append((status, key))
+            if status == "approved":
+                lines.append(f"  {key}\n")
+
+    pathlib.Path("approved").write_text("".join(lines), encoding="utf-8")
+    found = re.findall(f"^  (approved|UNAPPROVED|unused) +({PATH})", run_audit(), re.MULTILINE)
+    for row, expected_row in zip(found, expected, strict=True):
+        assert row == expected_row, f"expected {expected_row}, and found {row}"
+
+
+def run_audit():
+    go_root = output_of("go", "env", "GOROOT")
+    return output_of(os.environ["PROGRAM"], ".", "approved", "--goroot", go_root, exit_code=1)
+
+
 def output_of(*command, exit_code=0):
     result = subprocess.run(command, stdout=subprocess.PIPE, encoding="utf-8")
     assert result.returncode == exit_code, f"{command} exited with {result.returncode}"
@@ -264,15 +287,14 @@ seen = collections.Counter()
 names = write_module()
 *documents, table = output_of("go", "run", ".").split("\n")
 types, roots = json.loads(table)["Types"], json.loads(table)["Roots"]
-go_root = output_of("go", "env", "GOROOT")
-report = output_of(os.environ["PROGRAM"], ".", "approved", "--goroot", go_root, exit_code=1)
-sections = report.split("\n\n")[:-1]
+sections = run_audit().split("\n\n")[:-1]
 for name, root, document, section in zip(names, roots, documents, sections, strict=True):
     try:
         Section(section, root).check(json.loads(document), name)
     except AssertionError as problem:
         sys.exit(f"{name}: {problem}\n{section[:4000]}\n{document[:4000]}")
 
+check_approving(names, sections)
 for kind in [
     "UNAPPROVED", "lost", "lost in an array", "lost in a map", "hidden", "repeat", "method",
     "interface",

@@ -28,3 +28,11 @@ type Lookalikes struct {
 	Home struct{ Street string }
 	Work struct{ Street string }
 }
+
+type Redefined Tags
+
+type Sharers struct {
+	Tags
+	Redefined
+	Twins
+}
