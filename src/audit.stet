@@ -1,5 +1,6 @@
 // Compares a published type's keys with its approved ones, and decides whether the audit passes.
 import ./approvals { Approval }
+import ./encoding_rules { shape_of }
 import ./expansion { Dropped, Expansion, Key, Place }
 import ./expansion_rules {
   accounts_for, is_listed, is_opened, is_real_key, shows_dropped, stands_in_for,
@@ -9,7 +10,6 @@ import ./key_paths { KeyPath }
 import ./loader { TypeName }
 import ./reviews { Review }
 import ./routes { calls_method, cancels, flattened, is_object, is_reached, leads_to }
-import ./encoding_rules { shape_of }
 
 pub data CheckedKey { key: Key, is_approved: Bool }
 

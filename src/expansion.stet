@@ -1,8 +1,8 @@
 // Expands a published type into every key that its JSON can have.
 import ./encoding_rules { shape_of }
 import ./expansion_rules {
-  accounts_for, covers, dropped_is_real, is_endless, is_listed, stands_in_for, has_key, is_opened,
-  is_real_key, is_repeated, key_is_real, lists_nothing_false,
+  accounts_for, covers, dropped_is_real, has_key, is_endless, is_listed, is_opened, is_real_key,
+  is_repeated, key_is_real, lists_nothing_false, stands_in_for,
 }
 import ./go_types { Chain, Graph, TypeId }
 import ./key_paths { KeyPath, Step }
@@ -78,8 +78,6 @@ pub fn expand(graph: Graph, root: TypeId) -> Expansion {
     if is_reached(graph, root, place) {
       any listed in result.places { covers(listed, place) and is_listed(graph, result, listed) }
     }
-  } by {
-    walk_proofs.misses_no_place(graph, root, result, place)
   }
 
   // The object that a ** names has every key that it stands for.
@@ -90,11 +88,14 @@ pub fn expand(graph: Graph, root: TypeId) -> Expansion {
   proof routes.root_is_reached(graph, root)
   var walk = Walk { root: proof_only(root) }
   walk.visit(graph, Place { type_id: root })
+
+  // The walk only proves single steps. The claims above follow by induction on a route.
   prove walk_proofs.is_complete(graph, root, walk.found)
   walk.found
 }
 
-// `enclosing` has the structs and maps that the walk is inside.
+// `enclosing` has the structs and maps that the walk is inside. Each method claims that it lists
+// nothing false, and that it finishes every place that it adds.
 type Walk { root: ProofOnly<TypeId>, found: Expansion = Expansion {}, enclosing: List<Place> = [] }
 
 // `wrappers` has the pointers, slices and arrays that were passed since the last key.

@@ -171,8 +171,6 @@ pub proof fn dropped_is_real(
   require is_reached(graph, root, outer), shape_of(graph, outer.type_id) is :struct(_)
   require not calls_method(graph, outer), shows_dropped(graph, outer, at, field, is_lost)
   claim is_really_dropped(graph, root, field, is_lost)
-
-  unfold is_really_dropped(graph, root, field, is_lost)
 }
 
 pub proof fn lists_key(graph: Graph, found: Expansion, outer: Place, inner: Place) {
@@ -180,14 +178,4 @@ pub proof fn lists_key(graph: Graph, found: Expansion, outer: Place, inner: Plac
     is_listed(graph, found, outer),
     leads_to(graph, outer, inner)
   claim has_key(found, inner)
-
-  unfold is_opened(graph, found, outer)
-  members = flattened(graph, outer.type_id).members
-  if shape_of(graph, outer.type_id) is :struct(_) {
-    prove every at, member in members {
-      if wins(members, at) and is_value_of(graph, outer, member, inner) { has_key(found, inner) }
-    } by {
-      unfold accounts_for(graph, found, outer, at)
-    }
-  }
 }

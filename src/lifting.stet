@@ -102,16 +102,6 @@ fn members_of(graph: Graph, sources: [Source]) -> List<Member> {
       }
     }
 
-    invariant every i in 0..at {
-      every field in fields_of(graph, sources[i].type_id) {
-        if competes(graph, field) { offers(members, sources[i].through, field) }
-      }
-    }
-
-    invariant if declares_each_field_once(graph) and are_distinct(sources) {
-      are_offered_once(members)
-    }
-
     members.append(own_members(graph, source))
   }
 

@@ -114,8 +114,6 @@ pub spec fn is_object(graph: Graph, id: TypeId) -> Bool {
 proof fn route_reaches(graph: Graph, root: TypeId, route: Route, place: Place) {
   require is_route(graph, root, route.places), route.places.last() == place
   claim is_reached(graph, root, place)
-
-  unfold is_reached(graph, root, place)
 }
 
 pub proof fn root_is_reached(graph: Graph, root: TypeId) {

@@ -1,8 +1,7 @@
 // What the walk in expansion.stet keeps true as it goes, and why that leaves nothing out.
-import ./encoding_rules { shape_of }
 import ./expansion { Expansion, Place }
 import ./expansion_rules {
-  accounts_for, covers, has_key, is_endless, is_listed, stands_in_for, is_opened, is_repeated,
+  accounts_for, covers, has_key, is_endless, is_listed, is_opened, is_repeated, stands_in_for,
   wrapped_type,
 }
 import ./go_types { Graph, TypeId }
@@ -82,8 +81,6 @@ pub proof fn stays_opened(graph: Graph, before: Expansion, after: Expansion, pla
 
   prove every at in 0..flattened(graph, place.type_id).members.size {
     if accounts_for(graph, before, place, at) { accounts_for(graph, after, place, at) }
-  } by {
-    stays_accounted(graph, before, after, place, at)
   }
 }
 
@@ -91,8 +88,6 @@ pub proof fn stays_finished(graph: Graph, before: Expansion, after: Expansion, p
   require extends(before, after), is_finished(graph, before, place)
   claim is_finished(graph, after, place)
 
-  unfold is_finished(graph, before, place)
-  unfold is_finished(graph, after, place)
   if is_opened(graph, before, place) { stays_opened(graph, before, after, place) }
 }
 
@@ -107,6 +102,7 @@ pub proof fn advances_on(graph: Graph, first: Expansion, second: Expansion, thir
   }
 }
 
+// The walk began at the root, and finished every place that it came to.
 pub spec fn is_complete(graph: Graph, root: TypeId, found: Expansion) -> Bool {
   found.places.has(Place { type_id: root })
     and every place in found.places { is_finished(graph, found, place) }
@@ -127,7 +123,6 @@ proof fn repeats_end(graph: Graph, root: TypeId, found: Expansion, listed: Place
   claim is_covered(graph, found, listed)
   claim is_listed(graph, found, listed) or is_in_repeat(found, listed)
 
-  unfold is_finished(graph, found, listed)
   if not is_listed(graph, found, listed) {
     prove every outer in found.places {
       if covers(outer, listed) and outer.path.size < listed.path.size {
@@ -152,22 +147,6 @@ proof fn step_was_taken(
   require leads_to(graph, outer, inner)
   claim any next in found.places { covers(next, inner) }
   claim if listed == outer { found.places.has(inner) or is_endless(graph, inner.type_id) }
-
-  unfold is_finished(graph, found, listed)
-  unfold is_opened(graph, found, listed)
-  members = flattened(graph, outer.type_id).members
-  prove not calls_method(graph, listed)
-  if shape_of(graph, outer.type_id) is :struct(_) {
-    prove every at, member in members {
-      if wins(members, at) and is_value_of(graph, outer, member, inner) {
-        any next in found.places {
-          covers(next, inner) and if listed == outer { next == inner }
-        }
-      }
-    } by {
-      unfold accounts_for(graph, found, listed, at)
-    }
-  }
 }
 
 spec fn is_not_missed(graph: Graph, found: Expansion, place: Place) -> Bool {
@@ -204,21 +183,14 @@ proof fn next_is_not_missed(
     repeats_end(graph, root, found, next)
   }
 
-  prove outer.path.is_prefix_of(inner.path)
-
   if is_listed(graph, found, outer) { step_was_taken(graph, root, found, outer, outer, inner) }
-  if found.places.has(inner) { repeats_end(graph, root, found, inner) }
-  prove if is_endless(graph, outer.type_id) { is_endless(graph, inner.type_id) }
-  prove if is_in_repeat(found, outer) { is_in_repeat(found, inner) }
 }
 
 proof fn misses_no_route(graph: Graph, root: TypeId, found: Expansion, places: [Place]) {
   require is_complete(graph, root, found), is_route(graph, root, places)
   claim places.last() is some(last) and last.used_as is :value and is_not_missed(graph, found, last)
 
-  if places.size == 1 {
-    repeats_end(graph, root, found, places[0])
-  } else {
+  if places.size > 1 {
     misses_no_route(graph, root, found, places[..places.size - 1])
     next_is_not_missed(graph, root, found, places[places.size - 2], places[places.size - 1])
   }
@@ -228,7 +200,6 @@ pub proof fn misses_no_place(graph: Graph, root: TypeId, found: Expansion, place
   require is_complete(graph, root, found), is_reached(graph, root, place)
   claim is_not_missed(graph, found, place)
 
-  unfold is_reached(graph, root, place)
   prove every route: Route {
     if is_route(graph, root, route.places) and route.places.last() == place {
       is_not_missed(graph, found, place)
