@@ -2,9 +2,7 @@
 import ./approvals { Approval }
 import ./encoding_rules { shape_of }
 import ./expansion { Dropped, Expansion, Key, Place }
-import ./expansion_rules {
-  accounts_for, is_listed, is_opened, is_real_key, shows_dropped, stands_in_for,
-}
+import ./expansion_rules { is_listed, is_real_key, shows_dropped, stands_in_for }
 import ./go_types { Graph, TypeId }
 import ./key_paths { KeyPath }
 import ./loader { TypeName }

@@ -8,9 +8,7 @@ import ./go_types { Chain, Graph, TypeId }
 import ./key_paths { KeyPath, Step }
 import ./lifting
 import ./routes { calls_method, is_object, is_reached, is_value_of, wins }
-import ./walk_proofs {
-  advances, advances_on, encloses, is_finished, is_visited, stays_accounted, stays_opened, wrap,
-}
+import ./walk_proofs { advances, advances_on, encloses, is_visited, stays_accounted, wrap }
 
 // For a path that ends in **, `repeats` is the enclosing object whose keys appear again there.
 pub data Key { path: KeyPath, chain: Chain, repeats: KeyPath? = none }

@@ -1,14 +1,10 @@
 // What the walk in expansion.stet keeps true as it goes, and why that leaves nothing out.
 import ./expansion { Expansion, Place }
 import ./expansion_rules {
-  accounts_for, covers, has_key, is_endless, is_listed, is_opened, is_repeated, stands_in_for,
-  wrapped_type,
+  accounts_for, covers, is_endless, is_listed, is_opened, is_repeated, stands_in_for, wrapped_type,
 }
 import ./go_types { Graph, TypeId }
-import ./routes {
-  Route, calls_method, flattened, holds, is_object, is_reached, is_route, is_value_of, leads_to,
-  wins,
-}
+import ./routes { Route, calls_method, flattened, holds, is_object, is_reached, is_route, leads_to }
 
 // Whether the walk has taken every step that the encoder takes from `place`, or had reason not to.
 pub spec fn is_finished(graph: Graph, found: Expansion, place: Place) -> Bool {
