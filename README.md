@@ -58,10 +58,20 @@ Name each published type by its import path, and indent its approved keys below 
 Every route to a field is a key of its own, so types that all point to each other have very many. Nine such types gave 2 million keys, and took 11 s and 5 GB. A struct of 100,000 fields takes under a second.
 
 ## What's proved
-- Among the fields that were found for a struct, one gets its name exactly when it beats every rival, by depth and then by tagging. No name goes to two fields. Those that tie for first all cancel, and no deeper field takes their place. Listing them as lost is only tested.
-- Every key that was found keeps its chain of fields, and is approved exactly when its whole path is on the list.
-- Wherever the expansion reached a type that was found to have an encoding method, it's marked for review. Nothing on the list removes that mark, or a lost field.
-- The verdict is a failure exactly when a key is unapproved, and a pass exactly when none is and nothing is marked for review.
+The proofs start from the types, tags and methods that the Go code found, and end at the audit that the report is printed from. They take src/encoding_rules.stet and src/routes.stet as their account of what `encoding/json` does. They cover the runs that finish.
+
+- **Lifting.** Every field that a struct can get through its embedded structs competes for its name, at the depth of its shortest route. Each competitor is a real field at the end of a real route, with the name that its tag or declaration gives it. A field cancels itself only if two different fields embed its struct.
+- **Names.** A field gets its name exactly when it beats every rival, by depth and then by tagging. No name goes to two fields. Those that tie for first all cancel, and no deeper field takes their place.
+- **No key is missed.** Every key that the encoder can write, through any pointers, slices, arrays and maps, is listed with its chain of fields, unless a method or an opaque type writes it, or it lies under a `**`. It's approved exactly when its whole path is on the list. A `**` hides no field: the object that it names has every key that it stands for.
+- **No key is made up.** Every listed key, other than a `**`, is one that the encoder can write, and its chain is a real route to its field.
+- **Lost fields.** Every field that cancels is listed as lost, however it's nested, unless it lies under a `**`. Each one that's listed really ties with the rival that's shown.
+- **Reviews.** If the encoder can reach a type that has an encoding method or is opaque, that type is marked, however deep it is. The opaque types are interfaces, those from C and those that JSON can't hold. Nothing on the list removes a mark, or a lost field.
+- **The verdict.** It's a failure exactly when a key is unapproved, and a pass exactly when none is and nothing is marked for review. The summary begins with PASSED or FAILED in just those cases. An audit exits with 0 only if it passed, the Go code reported no error, and every write of the report succeeded. It exits with 1 for a failure, 3 for reviews alone and 2 if it reports that it couldn't finish.
 
 ## What's only tested
-Finding the fields, keys and methods is only tested: reading Go source and tags, lifting embedded fields, and following pointers, containers and recursion. test/against_go.py checks that work on 1,500 random types, by comparing each key and its origin with what `encoding/json` really writes. Reading the approved list, printing the report, the exit codes and refusing source that has errors are only tested too. That Go returns one type for each name is checked on every run.
+- **All of the Go code:** choosing a build's files, refusing source that has errors, and reading types, tags, methods and positions. That includes giving each field an id of its own, on which the last sentence about lifting relies.
+- **That the account of `encoding/json` is right.** test/against_go.py audits 1,500 random types, and compares the report with what the real encoder writes for them, five fields deep: each key with its origin and chain, each lost and hidden field, and each place to review.
+- **Reading the approved list,** and giving each published type its own part of it.
+- **Printing the report,** apart from the summary's first word. That includes the methods and reasons that a review shows, and the unused approvals.
+
+That Go returns one type for each name is checked on every run.
