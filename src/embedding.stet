@@ -58,6 +58,7 @@ pub fn sources_of(graph: Graph, root: TypeId) -> List<Source> {
       lifted_through(graph, root, source.through) == source.type_id
     }
 
+    // The search is breadth first, so a struct is opened at its true depth.
     invariant every j in 0..sources.size {
       every i in 0..j { sources[i].through.size <= sources[j].through.size }
     }
@@ -74,6 +75,7 @@ pub fn sources_of(graph: Graph, root: TypeId) -> List<Source> {
       is_opened(graph, sources, sources[i].type_id, sources[i].through.size)
     }
 
+    // Only the fields of opened structs have been followed, so the next struct's are all new.
     invariant every source in sources {
       if source.through.last() is some(field) {
         any id in opened { fields_of(graph, id).has(field) }
