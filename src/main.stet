@@ -81,6 +81,8 @@ fn run(options: Options) -> Verdict {
 }
 
 fn main() -> u8 {
+  // Only a command line that's wrong, or that asks for help, skips the audit.
+  claim run called or cli.read<Options> failed _
   claim if run called { (result == 0) == (run returned :passed) }
   claim if run returned :failed { result == 1 }
   claim if run returned :needs_review { result == 3 }
