@@ -57,6 +57,12 @@ pub fn of_type(graph: Graph, root: TypeId, approval: Approval) -> Audit {
         }
       }
     }
+  } by {
+    // The prover can do without this, but only after a long search.
+    expanded = expansion.expand(graph, root)
+    if is_listed(graph, expanded, outer) {
+      expansion_rules.lists_lost(graph, expanded, outer, at, rival)
+    }
   }
 
   // No method or interface writes to the feed without a review, however deep it is.

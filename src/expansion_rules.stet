@@ -179,3 +179,10 @@ pub proof fn lists_key(graph: Graph, found: Expansion, outer: Place, inner: Plac
     leads_to(graph, outer, inner)
   claim has_key(found, inner)
 }
+
+pub proof fn lists_lost(graph: Graph, found: Expansion, outer: Place, at: Int, rival: Int) {
+  require shape_of(graph, outer.type_id) is :struct(_), not calls_method(graph, outer)
+  require is_listed(graph, found, outer),
+    cancels(flattened(graph, outer.type_id).members, at, rival)
+  claim any field in found.lost { shows_dropped(graph, outer, at, field, is_lost: true) }
+}
