@@ -4,4 +4,5 @@ type Feed struct {
 	system
 	processor
 	linking
+	audience
 }

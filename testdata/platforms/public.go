@@ -1,0 +1,5 @@
+//go:build !(staff || amd64.v3 || goexperiment.arenas || !go1.24)
+
+package platforms
+
+type audience struct{}

@@ -1,0 +1,5 @@
+//go:build !linux && !windows
+
+package platforms
+
+type system struct{}
