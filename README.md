@@ -27,7 +27,9 @@ That prints:
 
     FAILED: 3 keys, 1 unapproved, 2 lost fields, 1 to review by hand
 
-The first argument is the folder that has go.mod. If the module imports other modules, run `go mod vendor` there first, since the module cache isn't read. One run audits one build, so give it the `--tags a,b`, GOOS, GOARCH and CGO_ENABLED that the feed is built with.
+The first argument is the folder that has go.mod. If the module imports other modules, run `go mod vendor` there first, since the module cache isn't read.
+
+One run audits one build, so give it the `--goroot`, the `--tags a,b` and the environment that the feed is built with. It reads GOOS, GOARCH, CGO_ENABLED, GOFLAGS, GOEXPERIMENT and the processor's level, such as GOAMD64. It can't read what `go env -w` saved, so export those settings.
 
 | Status | Meaning |
 |-|-|

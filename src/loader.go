@@ -11,8 +11,8 @@ import (
 	"fieldaudit/src/gosource"
 )
 
-func Load(moduleFolder, goRoot string, buildTags []string, names []TypeName) (Loaded, error) {
-	module, err := gosource.Open(moduleFolder, goRoot, buildTags)
+func Load(moduleFolder, goRoot string, tagLists []string, names []TypeName) (Loaded, error) {
+	module, err := gosource.Open(moduleFolder, goRoot, tagLists)
 	if err != nil {
 		return Loaded{}, err
 	}

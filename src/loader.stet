@@ -14,7 +14,7 @@ pub port Loader {
   load(
     module_folder: grants.Readable,
     go_root: grants.Readable,
-    build_tags: [Text],
+    tag_lists: [Text],  // Each is written as for `go build -tags`.
     names: [TypeName],
   ) readonly -> Loaded fails glue.LibraryError
     guarded claim if succeeds { result.roots.size == names.size }

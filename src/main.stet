@@ -38,7 +38,7 @@ fn load_types(options: Options, approved: [Approval]) -> Loaded {
   Loader.load(
     grants.readable(options.module_folder.path()),
     grants.readable(options.goroot.path()),
-    options.tags.join(" ").replace(",", " ").words().map(tag => Text(tag)),
+    options.tags,
     approved.map(approval => approval.type_name),
   ) catch e {
     fail Failure { message: "{options.module_folder.text()}: {e.message}" }

@@ -33,7 +33,7 @@ type Module struct {
 var moduleLine = regexp.MustCompile(`(?m)^\s*module[\s(]+"?([^\s"]+?)"?\s*(//.*)?$`)
 
 // Open reads the go.mod in folder. The standard library comes from goRoot.
-func Open(folder, goRoot string, buildTags []string) (*Module, error) {
+func Open(folder, goRoot string, tagLists []string) (*Module, error) {
 	goMod, err := fs.ReadFile(os.DirFS(folder), "go.mod")
 	if err != nil {
 		return nil, err
@@ -42,8 +42,10 @@ func Open(folder, goRoot string, buildTags []string) (*Module, error) {
 	if match == nil {
 		return nil, errors.New("go.mod has no module line")
 	}
-	context := build.Default
-	context.BuildTags = buildTags
+	context, err := buildContext(goRoot, tagLists)
+	if err != nil {
+		return nil, err
+	}
 	return &Module{
 		path:     string(match[1]),
 		folder:   folder,

@@ -1,0 +1,1 @@
+go1.24.0
