@@ -1,0 +1,111 @@
+#!/usr/bin/env python3
+"""Checks that the audit never reads another copy of a package than the one that the feed runs.
+
+A shared module's old version has the key ID, and its new one adds Note. Each way of asking for one
+is vendored, and then audited with each way of building. The audit has to list the keys that the
+feed really prints, or stop. It may only stop where the vendor folder is in doubt.
+"""
+import json, os, pathlib, re, subprocess, sys, zipfile
+
+SHARED = "example.gov/shared"
+VERSIONS = {"v1.0.0": ("old", "ID"), "v1.1.0": ("new(copy)", "ID, Note")}
+REQUESTS = [
+    f"require {SHARED} v1.0.0",
+    f'require(\r\n\t"{SHARED}" v1.1.0// Not v1.0.0.\r\n)',
+    f"require {SHARED} v1.0.0\nreplace {SHARED} => {SHARED} v1.1.0",
+    f"require ()\nrequire {SHARED} v1.0.0\nreplace {SHARED} => ../old",
+    f'require {SHARED} v1.0.0\nreplace (\n{SHARED} v1.0.0 => "../new(copy)"\n{SHARED} => ../old\n)',
+    f"require {SHARED} v1.1.0\nreplace {SHARED} v1.1.0 => ../old\nexclude {SHARED} v1.0.0",
+]
+
+
+def write(path, text):
+    pathlib.Path(path).parent.mkdir(parents=True, exist_ok=True)
+    pathlib.Path(path).write_text(text)
+
+
+def run(*command, check=True, **settings):
+    result = subprocess.run(command, env={**os.environ, **settings}, capture_output=True, text=True)
+    assert result.returncode == 0 or not check, result.stderr
+    return result
+
+
+def publish_versions():
+    """Puts each version in a folder, and in another that Go takes for a module proxy."""
+    go_mod = f"module {SHARED}\n\ngo 1.24\n"
+    for version, (folder, fields) in VERSIONS.items():
+        files = {"go.mod": go_mod, "shared.go": f"package shared\ntype Record struct{{ {fields} int }}"}
+        write(f"proxy/{SHARED}/@v/{version}.mod", go_mod)
+        with zipfile.ZipFile(f"proxy/{SHARED}/@v/{version}.zip", "w") as archive:
+            for name, text in files.items():
+                archive.writestr(f"{SHARED}@{version}/{name}", text)
+                write(f"{folder}/{name}", text)
+    os.environ.update(
+        GOPROXY=pathlib.Path("proxy").resolve().as_uri(), GOMODCACHE=os.path.abspath("cache"),
+        GOSUMDB="off", GOENV="off", GOFLAGS="-modcacherw", GOWORK="",
+    )
+
+
+def ask_for(request, module="portal"):
+    write("go.mod", f"module {module}\n\ngo 1.24\n\n{request}\n")
+
+
+def compare(case, doubt, type_name="portal/feed.Feed", **settings):
+    """`doubt` is a part of the message that the audit has to stop with, or None."""
+    write("approved", type_name)
+    audit = run(os.environ["PROGRAM"], ".", "approved", "--goroot", go_root, check=False, **settings)
+    listed = re.findall(r"UNAPPROVED +(\w+)", audit.stdout)
+    if doubt:
+        is_right = audit.returncode == 2 and doubt in audit.stderr
+    else:
+        is_right = listed == list(json.loads(run("go", "run", ".", **settings).stdout))
+    if not is_right:
+        problems.append(f"{case!r} {settings}: listed {listed} {audit.stderr}")
+
+
+problems, go_root = [], run("go", "env", "GOROOT").stdout.strip()
+os.mkdir("team")  # Go ignores a go.work that's directly in TMPDIR, where a script starts.
+os.chdir("team")
+publish_versions()
+write("portal/main.go", """package main
+import ("encoding/json"; "os"; "portal/feed")
+func main() { json.NewEncoder(os.Stdout).Encode(feed.Feed{}) }
+""")
+os.chdir("portal")
+write("feed/feed.go", f'package feed\nimport "{SHARED}"\ntype Feed struct{{ shared.Record }}')
+
+for vendored in REQUESTS:
+    ask_for(vendored)
+    run("go", "mod", "tidy")
+    run("go", "mod", "vendor")
+    for request in REQUESTS:
+        ask_for(request)
+        compare([vendored, request], None if request == vendored else "go.mod asks for")
+
+    # These builds pass over vendor. A version never changes, but a folder may have been edited.
+    for mode in ["-mod=vendor", "-mod=mod", "-mod=readonly"]:
+        ask_for(vendored)
+        compare(vendored, mode if "../" in vendored and mode != "-mod=vendor" else None, GOFLAGS=mode)
+
+    for folder in [".", "..", "../elsewhere"]:
+        go_work = os.path.abspath(f"{folder}/go.work")
+        uses = [f'use "{os.path.abspath(module)}"\n' for module in [".", "../new(copy)"]]
+        write(go_work, "go 1.24\n" + "".join(uses))
+        for setting in ["", "auto", "off", go_work]:
+            is_used = setting == go_work or (setting != "off" and folder != "../elsewhere")
+            compare([vendored, folder], "go.work" if is_used else None, GOWORK=setting)
+        os.remove(go_work)
+
+os.remove("vendor/modules.txt")
+compare("no modules.txt", "so run go mod vendor")
+
+# A feed that imports no other module depends on neither vendor nor a workspace.
+write("feed/feed.go", "package feed\ntype Feed struct{ ID int }")
+write("go.work", "go 1.24\nuse .\n")
+compare("no imports", None)
+
+ask_for("", module="log")
+compare("a module that's named like a standard package", "is in both", "log.Logger")
+
+if problems:
+    sys.exit("\n".join([*problems, f"{len(problems)} audits are wrong"]))
