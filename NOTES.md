@@ -27,4 +27,6 @@
 - A syntax error, a type error outside a function's body or a missing import stops the audit, if it's in a published type's package or in any that it imports. Test files aren't read.
 - A GOOS and GOARCH that Go can't build for stop the audit. So do `-overlay` or `-modfile` in GOFLAGS, `jsonv2` in GOEXPERIMENT, and a `--goroot` with no VERSION file. The spelling of tags, experiments and processor levels isn't checked.
 - `--tags` takes the place of any tags in GOFLAGS. If it's repeated, the lists add up, where the go command keeps only the last.
+- An audit that needs a vendored package stops if vendor/modules.txt is missing or disagrees with go.mod, if a go.work applies, or if GOFLAGS has `-mod=mod` or `-mod=readonly` while a module is replaced by a folder.
+- An import path that's in two of the module, its vendor folder and GOROOT stops the audit, as it stops a build.
 - An approved list that names no type, or names one twice, is refused.

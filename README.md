@@ -27,7 +27,7 @@ That prints:
 
     FAILED: 3 keys, 1 unapproved, 2 lost fields, 1 to review by hand
 
-The first argument is the folder that has go.mod. If the module imports other modules, run `go mod vendor` there first, since the module cache isn't read.
+The first argument is the folder that has go.mod. If the module imports other modules, run `go mod vendor` there before each audit, since the module cache isn't read. The audit stops if the vendored versions aren't those in go.mod, but it can't tell that a replaced module's folder has been edited since.
 
 One run audits one build, so give it the `--goroot`, the `--tags a,b` and the environment that the feed is built with. It reads GOOS, GOARCH, CGO_ENABLED, GOFLAGS, GOEXPERIMENT and the processor's level, such as GOAMD64. It can't read what `go env -w` saved, so export those settings.
 

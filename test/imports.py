@@ -16,6 +16,7 @@ REQUESTS = [
     f"require ()\nrequire {SHARED} v1.0.0\nreplace {SHARED} => ../old",
     f'require {SHARED} v1.0.0\nreplace (\n{SHARED} v1.0.0 => "../new(copy)"\n{SHARED} => ../old\n)',
     f"require {SHARED} v1.1.0\nreplace {SHARED} v1.1.0 => ../old\nexclude {SHARED} v1.0.0",
+    f"require {SHARED} v1.1.0\nreplace {SHARED} v1.0.0 => ../old\nreplace {SHARED} => {SHARED} v1.0.0",
 ]
 
 
@@ -83,9 +84,10 @@ for vendored in REQUESTS:
         compare([vendored, request], None if request == vendored else "go.mod asks for")
 
     # These builds pass over vendor. A version never changes, but a folder may have been edited.
+    ask_for(vendored)
+    is_folder = "=> ../" in run("go", "list", "-m", SHARED).stdout
     for mode in ["-mod=vendor", "-mod=mod", "-mod=readonly"]:
-        ask_for(vendored)
-        compare(vendored, mode if "../" in vendored and mode != "-mod=vendor" else None, GOFLAGS=mode)
+        compare(vendored, mode if is_folder and mode != "-mod=vendor" else None, GOFLAGS=mode)
 
     for folder in [".", "..", "../elsewhere"]:
         go_work = os.path.abspath(f"{folder}/go.work")

@@ -14,7 +14,6 @@ import (
 	"os"
 	"path"
 	"path/filepath"
-	"regexp"
 	"slices"
 	"strings"
 )
@@ -28,31 +27,28 @@ type Module struct {
 	context  build.Context
 	// A package is nil here while it's being checked.
 	packages map[string]*types.Package
+	// Why the vendor folder can't be relied on. That only matters if a package is needed from it.
+	vendorError error
 }
-
-var moduleLine = regexp.MustCompile(`(?m)^\s*module[\s(]+"?([^\s"]+?)"?\s*(//.*)?$`)
 
 // Open reads the go.mod in folder. The standard library comes from goRoot.
 func Open(folder, goRoot string, tagLists []string) (*Module, error) {
-	goMod, err := fs.ReadFile(os.DirFS(folder), "go.mod")
+	mod, err := readGoMod(folder)
 	if err != nil {
 		return nil, err
-	}
-	match := moduleLine.FindSubmatch(goMod)
-	if match == nil {
-		return nil, errors.New("go.mod has no module line")
 	}
 	context, err := buildContext(goRoot, tagLists)
 	if err != nil {
 		return nil, err
 	}
 	return &Module{
-		path:     string(match[1]),
-		folder:   folder,
-		standard: filepath.Join(goRoot, "src"),
-		files:    token.NewFileSet(),
-		context:  context,
-		packages: map[string]*types.Package{"unsafe": types.Unsafe},
+		path:        mod.path,
+		folder:      folder,
+		standard:    filepath.Join(goRoot, "src"),
+		files:       token.NewFileSet(),
+		context:     context,
+		packages:    map[string]*types.Package{"unsafe": types.Unsafe},
+		vendorError: checkVendor(folder, mod),
 	}, nil
 }
 
@@ -140,16 +136,22 @@ func (m *Module) locate(importPath string) (location, error) {
 	if !fs.ValidPath(importPath) {
 		return location{}, fmt.Errorf("%q isn't an import path", importPath)
 	}
-	choices := []location{{m.standard, importPath}, {m.folder, "vendor/" + importPath}}
+	vendored := location{m.folder, "vendor/" + importPath}
+	choices := []location{{m.standard, importPath}, vendored}
 	if below, ok := strings.CutPrefix(importPath+"/", m.path+"/"); ok && !m.isInNestedModule(below) {
 		choices = slices.Insert(choices, 1, location{m.folder, below})
 	}
-	for _, choice := range choices {
-		if mayHoldPackage(choice.folder()) {
-			return choice, nil
-		}
+	found := slices.DeleteFunc(choices, func(l location) bool { return !mayHoldPackage(l.folder()) })
+	switch {
+	case len(found) == 0:
+		return location{}, fmt.Errorf("%s isn't in the module, its vendor folder or GOROOT", importPath)
+	case len(found) > 1:
+		return location{}, fmt.Errorf(
+			"%s is in both %s and %s", importPath, found[0].folder(), found[1].folder())
+	case found[0] == vendored && m.vendorError != nil:
+		return location{}, m.vendorError
 	}
-	return location{}, fmt.Errorf("%s isn't in the module, its vendor folder or GOROOT", importPath)
+	return found[0], nil
 }
 
 // A folder with its own go.mod is another module, and the build may use another version of it.
