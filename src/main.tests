@@ -55,6 +55,12 @@ test "approving every key doesn't clear a review" with scenarios {
   })
 }
 
+test "a method isn't overlooked because its type has an argument from C" with scenarios {
+  with_tool(() => {
+    expect run_audit("cases/builds.PromotedPastC\n Title").exit_code == 3
+  })
+}
+
 test "lost fields alone don't fail the audit" with scenarios {
   with_tool(() => {
     expect run_audit("cases/embedding.Diamond\n Note").exit_code == 0

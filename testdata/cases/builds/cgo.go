@@ -20,3 +20,12 @@ type NamesC struct {
 }
 
 type KeyedByC map[C.int]T
+
+type Sealed[T any] struct{ Value T }
+
+func (Sealed[T]) MarshalJSON() ([]byte, error) { return nil, nil }
+
+type PromotedPastC struct {
+	Sealed[C.int] `json:"-"`
+	Title         string
+}
