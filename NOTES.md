@@ -21,7 +21,7 @@
 - A type's fields aren't listed where its method is sure to be called. They're listed, beside the review, where it may not be, as for a pointer receiver on a value with no address. A published type is assumed to be passed by value.
 - A struct that's embedded twice at one depth loses its own fields, but the fields that it embeds are published, and listed once, by the first route. That's what `encoding/json` does.
 - Unnamed structs that are written alike count as one struct where they're embedded, or are a generic type's arguments. Their fields then show the file and line of the first.
-- An embedded type from C is taken to be a struct whose fields aren't known. So the object that embeds it is marked for review, whether or not it's exported.
+- An embedded type from C is taken to be a struct whose fields and methods aren't known. So the object that embeds it, at any depth, is marked for review, whatever its tag and whether or not it's exported. A Go type that's written with a name from C, as in `Box[C.int]` or `[C.N]Permit`, counts as one from C.
 - Approving a `**` approves, at every deeper level, the keys that are approved for the object that it repeats.
 - A generic type is named with its arguments, as in `example.gov/portal/feed.Page[Permit]`. An argument from another package needs an alias in this one.
 - A syntax error, a type error outside a function's body or a missing import stops the audit, if it's in a published type's package or in any that it imports. Test files aren't read.

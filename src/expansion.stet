@@ -43,7 +43,7 @@ fn Place.is_encoded_by_method(self, graph: Graph) -> Bool {
   graph.go_type(@type_id).encoders.any(encoder => match encoder.called {
     :always => true
     :if_addressable => @is_addressable
-    :not_at_all => false
+    :not_at_all | :unknown => false
   })
 }
 

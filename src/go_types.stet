@@ -20,6 +20,7 @@ pub type Called =
   | always
   | if_addressable  // It has a pointer receiver.
   | not_at_all      // It has the wrong signature, or only encoding/json/v2 knows it.
+  | unknown         // A type from C may hide one. `receiver` names the embedded field.
 
 pub type Shape =
   | scalar

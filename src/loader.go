@@ -5,6 +5,7 @@ import (
 	"fmt"
 	"go/types"
 	"reflect"
+	"slices"
 	"strings"
 	"unicode"
 
@@ -116,7 +117,52 @@ func (b *graphBuilder) encodersOf(t types.Type) []Encoder {
 			IsPromoted: isPromoted(t, wanted.name),
 		})
 	}
+	return append(encoders, b.unknownEncodersOf(t)...)
+}
+
+// unknownEncodersOf stands in for the methods that go/types can't see, as it gives up on any type
+// that mentions C, even Box[C.int]. A struct that's lifted needs none, since it's marked itself.
+func (b *graphBuilder) unknownEncodersOf(t types.Type) []Encoder {
+	parent, isStruct := t.Underlying().(*types.Struct)
+	if !isStruct {
+		return nil
+	}
+	var encoders []Encoder
+	for i := range parent.NumFields() {
+		field := parent.Field(i)
+		_, isUnnamed := jsonTag(parent.Tag(i)).(TagUnnamed)
+		isLifted := isUnnamed && !types.IsInterface(field.Type())
+		if field.Embedded() && !isLifted && hasUnknownMethods(field.Type(), map[types.Type]bool{}) {
+			encoders = append(encoders, Encoder{
+				Receiver: field.Name(), Position: b.module.Position(field), Called: CalledUnknown,
+			})
+		}
+	}
 	return encoders
+}
+
+// hasUnknownMethods says whether t comes from C, or embeds such a type at any depth.
+func hasUnknownMethods(t types.Type, seen map[types.Type]bool) bool {
+	if seen[t] {
+		return false
+	}
+	seen[t] = true
+	var embedded []types.Type
+	switch t := t.Underlying().(type) {
+	case *types.Basic:
+		return t.Kind() == types.Invalid
+	case *types.Pointer:
+		embedded = append(embedded, t.Elem())
+	case *types.Interface:
+		embedded = slices.Collect(t.EmbeddedTypes())
+	case *types.Struct:
+		for field := range t.Fields() {
+			if field.Embedded() {
+				embedded = append(embedded, field.Type())
+			}
+		}
+	}
+	return slices.ContainsFunc(embedded, func(t types.Type) bool { return hasUnknownMethods(t, seen) })
 }
 
 // methodOf returns a method in t's method set, which may be a promoted one, or else nil.

@@ -65,9 +65,9 @@ table use_prefix(used_as: Use) -> Str {
 }
 
 table caveat(called: Called) -> Str {
-  :always         => ""
-  :if_addressable => ", which is skipped for a value with no address"
-  :not_at_all     => ", which encoding/json doesn't call"
+  :always or :unknown => ""
+  :if_addressable     => ", which is skipped for a value with no address"
+  :not_at_all         => ", which encoding/json doesn't call"
 }
 
 table obstacle(opacity: Opacity) -> Str {
@@ -86,6 +86,11 @@ fn Writer.review_rows(self, review: Review) -> List<Row> {
 }
 
 fn encoder_rows(subject: Str, encoder: Encoder) -> List<Row> {
+  if encoder.called is :unknown {
+    field = "embedded {encoder.receiver} ({encoder.position})"
+    return [detail("{subject} may get an encoding method from {field}, which depends on C")]
+  }
+
   method = "({encoder.receiver}).{encoder.method} ({encoder.position})"
   var rows: List<Row> = [detail("{subject} has the method {method}{caveat(encoder.called)}")]
   if encoder.is_promoted and encoder.called is not :not_at_all {

@@ -106,11 +106,15 @@ test "an embedded type from C marks its parent, where its fields would appear" {
 }
 
 test "a tag publishes an embedded type from C, even if it isn't exported" {
+  may_get = "builds.NamesC may get an encoding method from"
   expect shown("builds", "NamesC") == """
     builds.NamesC
-      UNAPPROVED  when  NamesC.moment (builds/cgo.go:18)
-      REVIEW      when  NamesC.moment (builds/cgo.go:18)
-                          builds.moment comes from C, so its fields aren't known
+      UNAPPROVED  when           NamesC.moment (builds/cgo.go:18)
+      REVIEW      (whole value)  NamesC
+                                   {may_get} embedded moment (builds/cgo.go:18), which depends on C
+                                   {may_get} embedded Moment (builds/cgo.go:19), which depends on C
+      REVIEW      when           NamesC.moment (builds/cgo.go:18)
+                                   builds.moment comes from C, so its fields aren't known
     """
 }
 
