@@ -66,9 +66,9 @@ The proofs start from the types, tags and methods that the Go code found, and en
 - **Names.** A field gets its name exactly when it beats every rival, by depth and then by tagging. No name goes to two fields. Those that tie for first all cancel, and no deeper field takes their place.
 - **No key is missed.** Every key that the encoder can write, through any pointers, slices, arrays and maps, is listed with its chain of fields, unless a method or an opaque type writes it, or it lies under a `**`. It's approved exactly when its whole path is on the list. A `**` hides no field: the object that it names has every key that it stands for.
 - **No key is made up.** Every listed key, other than a `**`, is one that the encoder can write, and its chain is a real route to its field.
-- **Lost fields.** Every field that cancels is listed as lost, however it's nested, unless it lies under a `**`. Each one that's listed really ties with the rival that's shown.
-- **Reviews.** If the encoder can reach a type that has an encoding method or is opaque, that type is marked, however deep it is. The opaque types are interfaces, those from C and those that JSON can't hold. Nothing on the list removes a mark, or a lost field.
-- **The verdict.** It's a failure exactly when a key is unapproved, and a pass exactly when none is and nothing is marked for review. The summary begins with PASSED or FAILED in just those cases. An audit exits with 0 only if it passed, the Go code reported no error, and every write of the report succeeded. It exits with 1 for a failure, 3 for reviews alone and 2 if it reports that it couldn't finish.
+- **Lost fields.** Every field that cancels is listed as lost, however it's nested, unless it lies under a `**`. Each one that's listed really ties with the rival that's shown, and each hidden field is really outranked by its rival.
+- **Reviews.** If the encoder can reach a type that has an encoding method or is opaque, that type is marked, however deep it is. Outside a `**`, so is one that's only embedded, or is the type of a map's keys. The opaque types are interfaces, those from C and those that JSON can't hold. Nothing on the list removes a mark, or a lost field.
+- **The verdict.** It's a failure exactly when a key is unapproved, and a pass exactly when none is and nothing is marked for review. The summary begins with PASSED or FAILED in just those cases. An audit exits with 0 only if it passed, the Go code reported no error, and every write of the report succeeded. It exits with 1 if any type has an unapproved key, 3 for reviews alone and 2 if it reports that it couldn't finish.
 
 ## What's only tested
 - **All of the Go code:** choosing a build's files, refusing source that has errors, and reading types, tags, methods and positions. That includes giving each field an id of its own, on which the last sentence about lifting relies.

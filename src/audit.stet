@@ -2,12 +2,16 @@
 import ./approvals { Approval }
 import ./encoding_rules { shape_of }
 import ./expansion { Dropped, Expansion, Key, Place }
-import ./expansion_rules { is_listed, is_real_key, shows_dropped, stands_in_for }
+import ./expansion_rules {
+  is_endless, is_listed, is_real_key, is_really_dropped, shows_dropped, stands_in_for,
+}
 import ./go_types { Graph, TypeId }
 import ./key_paths { KeyPath }
 import ./loader { TypeName }
 import ./reviews { Review }
-import ./routes { calls_method, cancels, flattened, is_object, is_reached, leads_to }
+import ./routes {
+  calls_method, cancels, flattened, is_object, is_reached, leads_to, shapes_keys_of,
+}
 
 pub data CheckedKey { key: Key, is_approved: Bool }
 
@@ -65,13 +69,36 @@ pub fn of_type(graph: Graph, root: TypeId, approval: Approval) -> Audit {
     }
   }
 
+  // Nobody is told that a field stays out of the feed unless a rival really keeps it out.
+  claim every field in result.lost { is_really_dropped(graph, root, field, is_lost: true) }
+  claim every field in result.hidden { is_really_dropped(graph, root, field, is_lost: false) }
+
   // No method or interface writes to the feed without a review, however deep it is.
   claim every place: Place {
     if is_reached(graph, root, place)
         and graph.types.get(Int(place.type_id)) is some(go_type)
         and reviews.needs_review(go_type) {
-      any review in result.to_review { review.place.type_id == place.type_id }
+      (any review in result.to_review { review.place.type_id == place.type_id })
+        and (result.repeats_at(place.path)
+          or is_endless(graph, place.type_id)
+          or any review in result.to_review { review.place == place })
     }
+  }
+
+  // A struct that's only lifted from is marked too, and so is the type of a map's keys.
+  claim every outer: Place {
+    every id: TypeId {
+      if is_reached(graph, root, outer)
+          and shapes_keys_of(graph, outer, id)
+          and graph.types.get(Int(id)) is some(go_type)
+          and reviews.needs_review(go_type) {
+        result.repeats_at(outer.path)
+          or any review in result.to_review { review.place.type_id == id }
+      }
+    }
+  } by {
+    expanded = expansion.expand(graph, root)
+    if is_listed(graph, expanded, outer) { expansion_rules.lists_type(graph, expanded, outer, id) }
   }
 
   found = expansion.expand(graph, root)

@@ -186,3 +186,8 @@ pub proof fn lists_lost(graph: Graph, found: Expansion, outer: Place, at: Int, r
     cancels(flattened(graph, outer.type_id).members, at, rival)
   claim any field in found.lost { shows_dropped(graph, outer, at, field, is_lost: true) }
 }
+
+pub proof fn lists_type(graph: Graph, found: Expansion, outer: Place, id: TypeId) {
+  require is_listed(graph, found, outer), routes.shapes_keys_of(graph, outer, id)
+  claim any place in found.places { place.type_id == id }
+}

@@ -64,6 +64,17 @@ fn run(options: Options) -> Verdict {
     }
   }
 
+  // A team may accept reviews by hand, so an unapproved key mustn't be taken for one.
+  claim if succeeds {
+    (result is :failed) == any audit.of_type(_, _, _) returned audited {
+      any checked in audited.keys { not checked.is_approved }
+    }
+  }
+
+  claim if succeeds and result is :needs_review {
+    any audit.of_type(_, _, _) returned audited { audited.to_review.size > 0 }
+  }
+
   approved = read_approvals(options.approved)
   Loaded { graph, roots } = load_types(options, approved)
 

@@ -1,6 +1,6 @@
 // Says where encoding/json can get to in a value, at any depth, in words that only claims use. A
 // struct's members come from lifting.flatten, whose own claims say that they're the right ones.
-import ./encoding_rules { shape_of }
+import ./encoding_rules { behind_pointer, shape_of }
 import ./expansion { Place }
 import ./go_types { FieldId, Graph, TypeId }
 import ./key_paths { Step }
@@ -87,6 +87,15 @@ pub spec fn leads_to(graph: Graph, outer: Place, inner: Place) -> Bool {
   members = flattened(graph, outer.type_id).members
   any at, member in members {
     wins(members, at) and is_value_of(graph, outer, member, inner)
+  }
+}
+
+// Whether the object at `outer` lifts fields from a type, or has map keys of that type.
+pub spec fn shapes_keys_of(graph: Graph, outer: Place, id: TypeId) -> Bool {
+  not calls_method(graph, outer) and match shape_of(graph, outer.type_id) {
+    :struct(_) => any source in flattened(graph, outer.type_id).embedded { source.type_id == id }
+    :map(key, _) => id == behind_pointer(graph, key)
+    else => false
   }
 }
 
