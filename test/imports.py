@@ -102,9 +102,12 @@ os.remove("vendor/modules.txt")
 compare("no modules.txt", "so run go mod vendor")
 
 # A feed that imports no other module depends on neither vendor nor a workspace.
-write("feed/feed.go", "package feed\ntype Feed struct{ ID int }")
+write("feed/feed.go", 'package feed\nimport _ "cmp"\ntype Feed struct{ ID int }')
 write("go.work", "go 1.24\nuse .\n")
 compare("no imports", None)
+os.rename("vendor", "../vendor")
+write("vendor", "")
+compare("a file that's named vendor", None, GOFLAGS="-mod=readonly")
 
 ask_for("", module="log")
 compare("a module that's named like a standard package", "is in both", "log.Logger")

@@ -16,6 +16,7 @@ import (
 	"path/filepath"
 	"slices"
 	"strings"
+	"syscall"
 )
 
 // A Module loads packages as they're asked for, and each only once.
@@ -168,7 +169,7 @@ func (m *Module) isInNestedModule(below string) bool {
 func mayHoldPackage(folder string) bool {
 	entries, err := os.ReadDir(folder)
 	if err != nil {
-		return !errors.Is(err, fs.ErrNotExist)
+		return !errors.Is(err, fs.ErrNotExist) && !errors.Is(err, syscall.ENOTDIR)
 	}
 	return slices.ContainsFunc(entries, func(e fs.DirEntry) bool { return path.Ext(e.Name()) == ".go" })
 }
