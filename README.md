@@ -39,7 +39,7 @@ One run audits one build, so give it the `--goroot`, the `--tags a,b` and the en
 | REVIEW | A type with an encoding method, an interface, a type from C, or one that JSON can't hold. Check its JSON by hand |
 | unused | An approved key that wasn't found |
 
-It exits with 0 if all is approved, 1 if a key is unapproved, 2 if it couldn't finish the audit, and 3 if only reviews by hand remain.
+It exits with 0 if all is approved, 1 if a key is unapproved, 2 if it couldn't finish the audit, and 3 if only reviews by hand remain. Any other code, as when memory runs out, means that there's no verdict.
 
 ## The approved list
 Name each published type by its import path, and indent its approved keys below it. To start a list, name just the type, and copy from the report the keys that you approve.
@@ -71,7 +71,7 @@ The proofs start from the types, tags and methods that the Go code found, and en
 - **The verdict.** It's a failure exactly when a key is unapproved, and a pass exactly when none is and nothing is marked for review. The summary begins with PASSED or FAILED in just those cases. An audit exits with 0 only if it passed, the Go code reported no error, and every write of the report succeeded. It exits with 1 if any type has an unapproved key, 3 for reviews alone and 2 if it reports that it couldn't finish.
 
 ## What's only tested
-- **All of the Go code:** choosing a build's files, refusing source that has errors, and reading types, tags, methods and positions. That includes giving each field an id of its own, on which the last sentence about lifting relies.
+- **All of the Go code:** choosing a build's files, refusing source that has errors, and reading types, tags, methods and positions. That includes giving each field an id of its own, on which the last sentence about lifting relies. test/builds.py compares the choice of files with the go command's on every platform, and test/imports.py compares the audited copy of a package with the one that the feed runs.
 - **That the account of `encoding/json` is right.** test/against_go.py audits 1,500 random types, and compares the report with what the real encoder writes for them, five fields deep: each key with its origin and chain, each lost and hidden field, and each place to review.
 - **Reading the approved list,** and giving each published type its own part of it.
 - **Printing the report,** apart from the summary's first word. That includes the methods and reasons that a review shows, and the unused approvals.
