@@ -2,17 +2,31 @@
 //
 //     example.gov/portal/feed.Permit
 //       id
-//       holder.name
+//       holder.name = Permit.Holder.Name
 import ./key_paths { KeyPath }
 import ./loader { TypeName }
 
-pub data Approval { type_name: TypeName, keys: Set<KeyPath> = Set() }
+// What a key is approved for. Pins are kept in the list's order.
+pub type Scope = any_field | pinned(Set<Text>)
+
+pub data Approval { type_name: TypeName, keys: Map<KeyPath, Scope> = Map() }
+
+// Whether the list approves the key at `path`, if `pin` is the one that matches it.
+pub spec fn Approval.allows(self, path: KeyPath, pin: Text) -> Bool {
+  scope = @keys.get(path) else return false
+  match scope {
+    :any_field => true
+    :pinned(pins) => pins.has(pin)
+  }
+}
 
 pub table Mistake | message: LogLine {
   bad_type        | "expected a type such as example.gov/feed.Permit, or an indented key"
   repeated_type   | "this type is listed twice"
   bad_key         | "expected a key such as holders[].name, with quotes around an unusual name"
   key_before_type | "a key has to come after the type that it belongs to"
+  empty_pin       | "expected a pin such as Permit.Record.Note after the ="
+  pinned_and_bare | "this key is listed both with a pin and without, which would void the pin"
 }
 
 pub type Error = at_line(Int, Mistake) | no_types
@@ -45,11 +59,36 @@ fn add_line(edit approvals: List<Approval>, line: Str) {
 
   if line[0].is_space() {
     edit approval = approvals.last() else fail Mistake.key_before_type
-    approval.keys.add(key_paths.parse(content) else fail Mistake.bad_key)
+    (key, pin) = cut_pin(content)
+    if key.is_empty() { fail Mistake.bad_key }
+    approval.add(key_paths.parse(key) else fail Mistake.bad_key, pin)
   } else {
     type_name = parse_type_name(content) else fail Mistake.bad_type
     if approvals.any(earlier => earlier.type_name == type_name) { fail Mistake.repeated_type }
     approvals.push(Approval { type_name })
+  }
+}
+
+// Splits a key's line at the first = that isn't in a quoted name.
+fn cut_pin(line: Str) -> (Str, Str?) {
+  var is_quoted = false
+  for at, byte in line.bytes {
+    if byte == '"' { is_quoted = not is_quoted }
+    if byte == '=' and not is_quoted { return (line[..at].trim(), line[at + 1..].trim()) }
+  }
+
+  (line, none)
+}
+
+fn Approval.add(edit self, path: KeyPath, pin: Str?) {
+  if pin is some(text) {
+    if text.is_empty() { fail Mistake.empty_pin }
+    match edit @keys.get_or_insert(path, :pinned(Set())) {
+      :pinned(pins) => pins.add(text)
+      :any_field => fail Mistake.pinned_and_bare
+    }
+  } else if @keys.get_or_insert(path, :any_field) is :pinned(_) {
+    fail Mistake.pinned_and_bare
   }
 }
 

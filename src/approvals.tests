@@ -17,3 +17,30 @@ expect parse("\n  id\na.B") fails Error.at_line(2, :key_before_type)
 expect parse("a.B\n  id\na.B") fails Error.at_line(3, :repeated_type)
 expect parse("a.B\n  id, name") fails Error.at_line(2, :bad_key)
 expect parse(each("id", "a.", ".B", "Page[a.B]")) fails Error.at_line(1, :bad_type)
+
+fn scopes(lines: Str) -> List<(Text, Scope)> {
+  parse("a.B\n{lines}")[0].keys.map((path, scope) => (key_paths.text(path), scope))
+}
+
+fn pinned(pins: [Text]) -> Scope { :pinned(Set.of(pins)) }
+
+test "spaces and tabs around a pin are optional" {
+  line = " x[].y{each("", " ", "\t ")}={each("", " ", " \t")}B.X.Y{each("", " \t", "\r\n")}"
+  expect scopes(line) == [("x[].y", pinned(["B.X.Y"]))]
+}
+
+test "a pin is all that follows the first = outside a quoted name" {
+  expect scopes(` "a = b"`) == [(`"a = b"`, :any_field)]
+  expect scopes(` "="."=".** = "=" # why`) == [(`"="."=".**`, pinned([`"=" # why`]))]
+  expect scopes(" id == B.ID") == [("id", pinned(["= B.ID"]))]
+}
+
+test "a key may be repeated, if it's always bare or always pinned" {
+  expect scopes(" id\n x = B.X\n id\n \"x\" = B.Y\n x = B.X")
+    == [("id", :any_field), ("x", pinned(["B.X", "B.Y"]))]
+}
+
+expect parse("a.B\n  id ={each("", " \t")}") fails Error.at_line(2, :empty_pin)
+expect parse("a.B\n  {each("", "a b", "a.", `"a`)} = B.A") fails Error.at_line(2, :bad_key)
+expect parse("a.B\n  x = B.X\n  id\n  \"x\"\n  x") fails Error.at_line(4, :pinned_and_bare)
+expect parse("a.B\n  x\n  x = B.X\n  id") fails Error.at_line(3, :pinned_and_bare)

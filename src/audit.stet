@@ -37,12 +37,15 @@ pub fn of_type(graph: Graph, root: TypeId, approval: Approval) -> Audit {
           and is_object(graph, outer.type_id)
           and leads_to(graph, outer, inner) {
         result.repeats_at(outer.path) or any checked in result.keys {
-          checked.key.path == inner.path
-            and checked.key.chain == inner.chain
-            and checked.is_approved == approval.keys.has(inner.path)
+          checked.key == Key { path: inner.path, chain: inner.chain }
         }
       }
     }
+  }
+
+  claim every checked in result.keys {
+    checked.is_approved
+      == approval.allows(checked.key.path, pin_of(graph, approval.type_name, checked.key))
   }
 
   // Nobody is sent after a key that the encoder can't write.
@@ -118,10 +121,11 @@ pub fn of_type(graph: Graph, root: TypeId, approval: Approval) -> Audit {
 }
 
 fn compare(graph: Graph, found: Expansion, approval: Approval) -> Audit {
-  // Every key is kept with its chain, and is approved only if its whole path is on the list.
+  // Every key is kept with its chain, and is approved only if the list allows its path and its pin.
   claim result.keys.size == found.keys.size
+  claim every at, key in found.keys { result.keys[at].key == key }
   claim every at, key in found.keys {
-    result.keys[at].key == key and result.keys[at].is_approved == approval.keys.has(key.path)
+    result.keys[at].is_approved == approval.allows(key.path, pin_of(graph, approval.type_name, key))
   }
 
   // Nothing on the list can silence a lost field or an encoding method.
@@ -135,12 +139,28 @@ fn compare(graph: Graph, found: Expansion, approval: Approval) -> Audit {
   paths = Set.of(found.keys.map(key => key.path))
   Audit {
     type_name: approval.type_name,
-    keys: found.keys.map(key => CheckedKey { key, is_approved: approval.keys.has(key.path) }),
+    keys: found.keys.map(key => check(graph, approval, key)),
     lost: found.lost,
     hidden: found.hidden,
     to_review: reviews.find(graph, found.places),
-    unused: approval.keys.difference(paths).keys(),
+    unused: approval.keys.filter((path, _) => not paths.has(path)).keys(),
   }
+}
+
+fn check(graph: Graph, approval: Approval, key: Key) -> CheckedKey {
+  is_approved = match approval.keys.get(key.path) {
+    none => false
+    some(:any_field) => true
+    some(:pinned(pins)) => pins.has(pin_of(graph, approval.type_name, key))
+  }
+
+  CheckedKey { key, is_approved }
+}
+
+// Returns the one pin that matches a key.
+fn pin_of(graph: Graph, type_name: TypeName, key: Key) -> Text {
+  if key.repeats is some(outer) { return key_paths.object_text(outer) }
+  graph.selector(type_name.name, key.chain)
 }
 
 pub type Verdict = passed | needs_review | failed

@@ -30,3 +30,50 @@ test "the worst type decides the verdict" {
   expect verdict([clean, with_method]) == :needs_review
   expect verdict([with_method, leaking, clean]) == :failed
 }
+
+test "only the exact origin matches a pin" {
+  expect cases.audited("pins", "Permit", ["id", "note = Permit.Record.Note"]).unapproved() == []
+
+  near_miss = each(
+    "Permit.Note",
+    "Record.Note",
+    "Permit.Record",
+    "permit.record.note",
+    "pins.Permit.Record.Note",
+    "Permit.Record.Note (pins/pins.go:5)",
+    "Permit.Record.ID",
+    "*",
+  )
+  audit = cases.audited("pins", "Permit", ["id", "note = {near_miss}"])
+  expect audit.unapproved() == ["note"] and audit.unused.is_empty()
+}
+
+test "every kind of key can be pinned, and any one match approves it" {
+  audit = cases.audited("pins", "Pair[int, string]", [
+    `"a = b"=Pair[int, string].Left`,
+    "labels = Pair[int, string].Tags",
+    "labels\t=\tPair[int, string].Labels  ",
+    "labels = Pair[int, string].Marks",
+    "labels.* = Pair[int, string].Labels",
+    "parent",
+    "parent.** = the whole value",
+    "steps",
+    "steps[].next = Pair[int, string].Steps.Next",
+    "steps[].next.**=steps[]",
+  ])
+
+  expect audit.keys.size == 8 and audit.unused.is_empty() and verdict([audit]) == :passed
+}
+
+test "a ** is pinned to what it repeats, and not to its origin" {
+  expect cases.audited("nesting", "Folder", ["* = Folder", "*.** = Folder"]).unapproved()
+    == ["*.**"]
+}
+
+test "a pin says nothing of the keys inside its own" {
+  expect cases.audited("pins", "Visit", ["extra", "holder = Visit.Inspector"]).unapproved()
+    == ["holder.name"]
+  expect cases.audited("pins", "Visit", ["extra", "holder = Visit.Owner", "holder.name"])
+      .unapproved()
+    == ["holder"]
+}

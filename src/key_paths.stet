@@ -34,6 +34,11 @@ pub fn text(path: [Step]) -> Text {
   written
 }
 
+// Names the object that a ** repeats, in the report and in a pin.
+pub fn object_text(path: [Step]) -> Text {
+  if path.is_empty() { "the whole value" } else { text(path) }
+}
+
 pub fn parse(written: Str) -> KeyPath? {
   var input = scan.new(written), path = KeyPath()
   while not input.is_at_end() {

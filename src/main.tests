@@ -46,6 +46,31 @@ test "one type's approvals don't cover another's keys" with scenarios {
   })
 }
 
+const permit_keys = "cases/pins.Permit\n id\n note"
+const rec_keys = "cases/pins.Rec\n Salary\n Kid\n Kid.Age\n Kid.Next = Rec.Kid.Next\n Kid.Next.**"
+
+test "a pin catches a leak that a bare key lets through" with scenarios {
+  with_tool(() => {
+    for (list, pin) in [(permit_keys, "Permit.Record.Note"), (rec_keys, "Kid")] {
+      expect run_audit(list, "--tags leak").exit_code == 0
+      expect run_audit("{list} = {pin}", "--tags leak").exit_code == 1
+      expect run_audit("{list} = {pin}") == CommandResult { stdout: run_audit(list).stdout }
+    }
+  })
+}
+
+test "an empty pin is refused, and so is one that a bare line would void" with scenarios {
+  clash = "this key is listed both with a pin and without, which would void the pin"
+  with_tool(() => {
+    expect run_audit("{permit_keys} = ")
+      == refusal("list: line 3: expected a pin such as Permit.Record.Note after the =")
+    expect run_audit("{permit_keys}\n note = Permit.Record.Note")
+      == refusal("list: line 4: {clash}")
+    expect run_audit("{permit_keys} = Permit.Record.Note\n note")
+      == refusal("list: line 4: {clash}")
+  })
+}
+
 test "approving every key doesn't clear a review" with scenarios {
   with_tool(() => {
     result = run_audit("cases/methods.ByPointer\n Secret")

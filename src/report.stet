@@ -39,8 +39,7 @@ fn Writer.key_rows(self, checked: CheckedKey) -> List<Row> {
   status = if checked.is_approved { "approved" } else { "UNAPPROVED" }
   var rows: List<Row> = [row(status, key.path, @origin(key.chain))]
   if key.repeats is some(outer) {
-    object = if outer.is_empty() { "the whole value" } else { key_paths.text(outer) }
-    rows.push(detail("repeats the keys of {object}"))
+    rows.push(detail("repeats the keys of {key_paths.object_text(outer)}"))
   }
 
   if not checked.is_approved and not key.chain.is_empty() {
