@@ -13,7 +13,8 @@ import ./routes {
   calls_method, cancels, flattened, is_object, is_reached, leads_to, shapes_keys_of,
 }
 
-pub data CheckedKey { key: Key, is_approved: Bool }
+// `unmatched_pins` has the key's pins if none of them matches it.
+pub data CheckedKey { key: Key, is_approved: Bool, unmatched_pins: List<Text> = [] }
 
 pub data Audit {
   type_name: TypeName,
@@ -148,13 +149,12 @@ fn compare(graph: Graph, found: Expansion, approval: Approval) -> Audit {
 }
 
 fn check(graph: Graph, approval: Approval, key: Key) -> CheckedKey {
-  is_approved = match approval.keys.get(key.path) {
-    none => false
-    some(:any_field) => true
-    some(:pinned(pins)) => pins.has(pin_of(graph, approval.type_name, key))
+  scope = approval.keys.get(key.path) else return CheckedKey { key, is_approved: false }
+  if scope is :pinned(pins) and not pins.has(pin_of(graph, approval.type_name, key)) {
+    return CheckedKey { key, is_approved: false, unmatched_pins: pins.keys() }
   }
 
-  CheckedKey { key, is_approved }
+  CheckedKey { key, is_approved: true }
 }
 
 // Returns the one pin that matches a key.

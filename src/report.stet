@@ -50,6 +50,7 @@ fn Writer.key_rows(self, checked: CheckedKey) -> List<Row> {
     }
   }
 
+  for pin in checked.unmatched_pins { rows.push(detail("approved only for {pin}")) }
   rows
 }
 

@@ -30,6 +30,34 @@ test "the chain has the named fields as well as the embedded ones" {
     """
 }
 
+test "each pin of an unapproved key is shown once, and a missing key has one row" {
+  lines = [
+    "holder = Visit.Owner",
+    "holder = Visit.Inspect",
+    "holder = Visit.Owner",
+    "holder = visit.inspector",
+    "holder.name",
+    "extra = Visit.Extra",
+    "fee = Visit.Fee",
+    "due",
+    "fee = Visit.Cost",
+  ]
+
+  expect shown("pins", "Visit", lines) == """
+    pins.Visit
+      UNAPPROVED  holder       Visit.Inspector (pins/pins.go:29)
+                                 approved only for Visit.Owner
+                                 approved only for Visit.Inspect
+                                 approved only for visit.inspector
+      approved    holder.name  Visit.Inspector.Name (pins/pins.go:25)
+      approved    extra        Visit.Extra (pins/pins.go:30)
+      REVIEW      extra        Visit.Extra (pins/pins.go:30)
+                                 any is an interface, so its keys depend on what it holds
+      unused      fee          approved, but no field was found for it
+      unused      due          approved, but no field was found for it
+    """
+}
+
 test "a dropped field is shown with its rival" {
   expect shown("nesting", "Person", ["Places"]) == """
     nesting.Person
