@@ -1,4 +1,5 @@
 // Compares a published type's keys with its approved ones, and decides whether the audit passes.
+import unicode
 import ./approvals { Approval }
 import ./encoding_rules { shape_of }
 import ./expansion { Dropped, Expansion, Key, Place }
@@ -160,7 +161,9 @@ fn check(graph: Graph, approval: Approval, key: Key) -> CheckedKey {
 // Returns the one pin that matches a key.
 fn pin_of(graph: Graph, type_name: TypeName, key: Key) -> Text {
   if key.repeats is some(outer) { return key_paths.object_text(outer) }
-  graph.selector(type_name.name, key.chain)
+
+  // The list may have a tab among a type's arguments, which the report's table replaces.
+  unicode.format_table([[graph.selector(type_name.name, key.chain)]], []).trim_end()
 }
 
 pub type Verdict = passed | needs_review | failed

@@ -58,6 +58,13 @@ test "each pin of an unapproved key is shown once, and a missing key has one row
     """
 }
 
+test "an origin that's copied from the report matches, however its type is spelled" {
+  name = "Pair[int,{each("", "  ", "\t", "/*=\u{200e}*/")}string]"
+  first_row = shown("pins", name).lines()[1]
+  origin = first_row.trim_prefix(`  UNAPPROVED  "a = b"`).trim_suffix("(pins/pins.go:14)")
+  expect cases.audited("pins", name, [`"a = b" =` + origin]).keys[0].is_approved
+}
+
 test "a dropped field is shown with its rival" {
   expect shown("nesting", "Person", ["Places"]) == """
     nesting.Person
