@@ -272,6 +272,45 @@ def check_approving(names, sections):
         assert row == expected_row, f"expected {expected_row}, and found {row}"
 
 
+def check_pinning(sections):
+    """Pins each key to origins from the report, its own or others', and predicts every row."""
+    lines, expected = [], []
+    for heading, *rows in map(rows_of, sections):
+        lines.append(heading)
+        expected.append(heading)
+        own_pins = {row: pin_of(row) for row in rows if row.startswith("UNAPPROVED ")}
+        all_pins = list(own_pins.values())
+        for row in rows:
+            if own := own_pins.get(row):
+                near = [own, own[:-1], own.swapcase(), *rng.choices(all_pins, k=2)]
+                pins = [pin for pin in rng.choices(near, k=rng.randint(0, 3)) if pin]
+                key = re.match(f"UNAPPROVED ({PATH})", row)[1]
+                lines += [f"  {key}{rng.choice(['=', ' = '])}{pin}" for pin in pins]
+                if own in pins:
+                    seen["pin matched"] += 1
+                    row = re.sub(r"\nthrough .*", "", row.replace("UNAPPROVED", "approved", 1))
+                elif pins:
+                    seen["no pin matched"] += 1
+                    row += "".join(f"\napproved only for {pin}" for pin in dict.fromkeys(pins))
+            expected.append(row)
+
+    pathlib.Path("approved").write_text("\n".join(lines), encoding="utf-8")
+    found = [row for section in run_audit().split("\n\n")[:-1] for row in rows_of(section)]
+    for row, expected_row in zip(found, expected, strict=True):
+        assert row == expected_row, f"expected {expected_row}, and found {row}"
+
+
+def rows_of(section):
+    """Returns the heading, and then each row with its detail lines, without their padding."""
+    rows = re.split(r"\n  (?=\S)", section)
+    return [re.sub(" +", " ", row).replace("\n ", "\n") for row in rows]
+
+
+def pin_of(row):
+    repeat = re.search(r"\nrepeats the keys of (.*)", row)
+    return (repeat or re.match(rf"UNAPPROVED {PATH} (\S+)", row))[1]
+
+
 def run_audit():
     go_root = output_of("go", "env", "GOROOT")
     return output_of(os.environ["PROGRAM"], ".", "approved", "--goroot", go_root, exit_code=1)
@@ -295,9 +334,10 @@ for name, root, document, section in zip(names, roots, documents, sections, stri
         sys.exit(f"{name}: {problem}\n{section[:4000]}\n{document[:4000]}")
 
 check_approving(names, sections)
+check_pinning(sections)
 for kind in [
     "UNAPPROVED", "lost", "lost in an array", "lost in a map", "hidden", "repeat", "method",
-    "interface",
+    "interface", "pin matched", "no pin matched",
 ]:
     assert seen[kind] >= 100, f"too few cases of {kind}: {seen}"
 print(dict(seen))
