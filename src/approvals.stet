@@ -81,6 +81,28 @@ fn cut_pin(line: Str) -> (Str, Str?) {
 }
 
 fn Approval.add(edit self, path: KeyPath, pin: Str?) {
+  claim fails == match (old @keys).get(path) {
+    none => pin == ""
+    some(:any_field) => pin is not none
+    some(:pinned(_)) => pin is none or pin == ""
+  }
+
+  // A line approves just what it says, and takes nothing away from the lines before it.
+  claim if succeeds {
+    every asked: KeyPath {
+      every origin: Text {
+        @allows(asked, origin)
+          == ((old self).allows(asked, origin)
+            or (asked == path and (pin is none or pin == origin)))
+      }
+    }
+  }
+
+  // No line voids a pin.
+  claim every asked: KeyPath {
+    if (old @keys).get(asked) is some(:pinned(_)) { @keys.get(asked) is some(:pinned(_)) }
+  }
+
   if pin is some(text) {
     if text.is_empty() { fail Mistake.empty_pin }
     match edit @keys.get_or_insert(path, :pinned(Set())) {

@@ -45,10 +45,28 @@ pub fn of_type(graph: Graph, root: TypeId, approval: Approval) -> Audit {
     }
   }
 
+  // A pinned key needs one pin to match, and otherwise is reported with all of them.
   claim every checked in result.keys {
-    checked.is_approved
-      == approval.allows(checked.key.path, pin_of(graph, approval.type_name, checked.key))
+    if approval.keys.get(checked.key.path) is some(:pinned(pins)) {
+      checked.is_approved == pins.has(pin_of(graph, approval.type_name, checked.key))
+        and checked.unmatched_pins == if checked.is_approved { [] } else { pins.keys() }
+    } else {
+      checked.is_approved == approval.keys.has(checked.key.path)
+        and checked.unmatched_pins.size == 0
+    }
   }
+
+  // A key whose pins don't match isn't passed off as one that has left the feed.
+  claim every path: KeyPath {
+    result.unused.has(path)
+      == (approval.keys.has(path) and not any checked in result.keys { checked.key.path == path })
+  }
+
+  // Nothing on the list removes a key, a dropped field or a review, as only the types decide those.
+  claim result.keys.map(checked => checked.key) == expansion.expand(graph, root).keys
+  claim result.lost == expansion.expand(graph, root).lost
+  claim result.hidden == expansion.expand(graph, root).hidden
+  claim result.to_review == reviews.find(graph, expansion.expand(graph, root).places)
 
   // Nobody is sent after a key that the encoder can't write.
   claim every checked in result.keys { is_real_key(graph, root, checked.key) }
