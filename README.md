@@ -33,7 +33,7 @@ One run audits one build, so give it the `--goroot`, the `--tags a,b` and the en
 
 | Status | Meaning |
 |-|-|
-| approved, UNAPPROVED | A key that can appear, which is or isn't on the list |
+| approved, UNAPPROVED | A key that can appear, which the list does or doesn't approve |
 | lost | Fields that cancel each other, so that none of them appears |
 | hidden | A field that a shallower or a tagged one outranks |
 | REVIEW | A type with an encoding method, an interface, a type from C, or one that JSON can't hold. Check its JSON by hand |
@@ -42,12 +42,12 @@ One run audits one build, so give it the `--goroot`, the `--tags a,b` and the en
 It exits with 0 if all is approved, 1 if a key is unapproved, 2 if it couldn't finish the audit, and 3 if only reviews by hand remain. Any other code, as when memory runs out, means that there's no verdict.
 
 ## The approved list
-Name each published type by its import path, and indent its approved keys below it. To start a list, name just the type, and copy from the report the keys that you approve.
+Name each published type by its import path, and indent its approved keys below it. To start a list, name just the type, and copy from the report the keys that you approve, each with its pin.
 
     # A comment has a line to itself.
     example.gov/portal/feed.Permit
-      id
-      issued
+      id = Permit.Record.ID
+      issued = Permit.Issued
 
 | Write | For |
 |-|-|
@@ -57,14 +57,39 @@ Name each published type by its import path, and indent its approved keys below 
 | `parent.**` | The place where a recursive type repeats the keys of an enclosing object |
 | `"post.code"` | A name with a space, or with punctuation other than `_-@$:` |
 
-Every route to a field is a key of its own, so types that all point to each other have very many. Nine such types gave 2 million keys, and took 11 s and 5 GB. A struct of 100,000 fields takes under a second.
+### Pins
+**Pin every key, including each `**`.** A bare key approves whichever field has it, so the audit still passes when a new field takes over an approved name, or when a `**` comes to repeat a larger object. A pin, after an `=`, says what the approval is for:
+
+    note = Permit.Record.Note
+    labels.* = Permit.Labels
+    Kid.Next.** = Kid
+    parent.** = the whole value
+
+- A pin is the key's origin as the report prints it, without the file and line. For a `**`, it's what the report prints after "repeats the keys of". It's the rest of the line, trimmed, and is compared exactly.
+- If your builds differ, pin a key on several lines. Any one match approves it. If none matches, the key is UNAPPROVED, with a line `approved only for PIN` for each.
+- A pin belongs to one published type and one key, so the keys inside it need their own.
+- An empty pin is refused, and so is a key that's both pinned and bare under one type.
+
+A pin can't see a field that keeps its chain of names while its type or meaning changes. If Permit.Record.Note starts to hold the staff's note, it's still approved.
+
+## Limits
+- Only the types on the list are audited, so add each new feed's type to it.
+- The encoder is taken to be `encoding/json`, and not `encoding/json/v2` or a third party's. GOEXPERIMENT=jsonv2 changes its keys, and is refused. A version of Go that has that on by default isn't, so run test/against_go.py when you upgrade.
+- Nothing on the list clears a review by hand, so a feed with a `time.Time` exits with 3 at best. Choose whether that fails your build.
+- Every route to a field is a key of its own, so types that all point to each other have very many. Nine such types gave 2 million keys, and took 11 s and 5 GB. Each one more takes about ten times as much. A struct of 100,000 fields takes under a second.
+- Only the module's folder is read, so a workspace that needs another module stops the audit.
+- C isn't compiled, so a declaration that can't be checked without it stops the audit, as `var Low = Level(1)` does after `type Level C.int`.
+- Unnamed structs that are written alike may show the first one's file and line, where they're embedded by an alias or are a generic type's arguments. Their keys and chains are right.
 
 ## What's proved
 The proofs start from the types, tags and methods that the Go code found, and end at the audit that the report is printed from. They take src/encoding_rules.stet and src/routes.stet as their account of what `encoding/json` does. They cover the runs that finish.
 
 - **Lifting.** Every field that a struct can get through its embedded structs competes for its name, at the depth of its shortest route. Each competitor is a real field at the end of a real route, with the name that its tag or declaration gives it. A field cancels itself only if two different fields embed its struct.
 - **Names.** A field gets its name exactly when it beats every rival, by depth and then by tagging. No name goes to two fields. Those that tie for first all cancel, and no deeper field takes their place.
-- **No key is missed.** Every key that the encoder can write, through any pointers, slices, arrays and maps, is listed with its chain of fields, unless a method or an opaque type writes it, or it lies under a `**`. It's approved exactly when its whole path is on the list. A `**` hides no field: the object that it names has every key that it stands for.
+- **No key is missed.** Every key that the encoder can write, through any pointers, slices, arrays and maps, is listed with its chain of fields, unless a method or an opaque type writes it, or it lies under a `**`. A `**` hides no field: the object that it names has every key that it stands for.
+- **Approvals.** A key with no pin is approved exactly when its whole path is on the list. A pinned key is approved exactly when one of its pins equals the text that's worked out for it, and otherwise is listed as unapproved with all of its pins. That this text is what the report prints is only tested. A key on the list is unused exactly when it wasn't found.
+- **The list hides nothing.** Whatever it pins or approves, the audit has the same keys, chains, lost and hidden fields, and reviews.
+- **Lines add up.** Once a line has been split into a key and any pin, it approves just what it says, and voids no earlier pin. It's then refused exactly when its pin is empty, or its key would be both pinned and bare.
 - **No key is made up.** Every listed key, other than a `**`, is one that the encoder can write, and its chain is a real route to its field.
 - **Lost fields.** Every field that cancels is listed as lost, however it's nested, unless it lies under a `**`. Each one that's listed really ties with the rival that's shown, and each hidden field is really outranked by its rival.
 - **Reviews.** If the encoder can reach a type that has an encoding method or is opaque, that type is marked, however deep it is. Outside a `**`, so is one that's only embedded, or is the type of a map's keys. The opaque types are interfaces, those from C and those that JSON can't hold. Nothing on the list removes a mark, or a lost field.
@@ -73,7 +98,8 @@ The proofs start from the types, tags and methods that the Go code found, and en
 ## What's only tested
 - **All of the Go code:** choosing a build's files, refusing source that has errors, and reading types, tags, methods and positions. That includes giving each field an id of its own, on which the last sentence about lifting relies. test/builds.py compares the choice of files with the go command's on every platform, and test/imports.py compares the audited copy of a package with the one that the feed runs.
 - **That the account of `encoding/json` is right.** test/against_go.py audits 1,500 random types, and compares the report with what the real encoder writes for them, five fields deep: each key with its origin and chain, each lost and hidden field, and each place to review.
-- **Reading the approved list,** and giving each published type its own part of it.
+- **Reading the approved list:** splitting its lines into keys and pins, and giving each published type its own part of it.
+- **Working out the text that a pin has to equal.** test/against_go.py copies right and wrong pins from the report of its random types, and predicts every row of the next one.
 - **Printing the report,** apart from the summary's first word. That includes the methods and reasons that a review shows, and the unused approvals.
 
 That Go returns one type for each name is checked on every run.
