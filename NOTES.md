@@ -12,17 +12,27 @@ None.
 6. An audit never passes while a key is unapproved, a review is due, or the source couldn't be read in full.
 7. A key that I've pinned is approved exactly when one of its pins matches. Otherwise it's reported with its chain, and the audit fails.
 8. No pin removes a key, a lost or hidden field, or a review from the report.
+9. A review is signed off exactly when it's one that can be, and the list has its type with today's stamp. If a covered file changes, joins or leaves, it's due again, and the audit doesn't pass.
+10. No sign-off removes a row, changes a key's status, or clears another type's review.
 
 ## Other rules that a user would notice
 - The approved list names the published types, so a feed whose type isn't on it isn't audited.
 - The encoder is Go's `encoding/json`, and not `encoding/json/v2` or a third party's.
-- Reviews by hand alone exit with 3.
-- Lost fields, hidden fields and unused approvals are listed, but don't change the exit code.
+- Reviews that are still due, with no unapproved key, exit with 3.
+- Lost fields, hidden fields, unused approvals and unused sign-offs are listed, but don't change the exit code.
 - Keys are compared exactly, including their case. Each published type has its own approvals.
 - A bare key approves whichever field has it. A pin follows the line's first `=` outside a quoted name, and is the rest of the line, trimmed, so a `#` there starts no comment. It belongs to one published type and one key, and not to the keys inside it.
 - A pin matches if it's exactly the key's origin as the report prints it, without the file and line, or for a `**`, what's printed after "repeats the keys of". So it spells the type as the list does, and quotes a name only where the report does.
 - A key may be pinned on several lines. If none matches, it's UNAPPROVED and not unused, and its details end with `approved only for PIN` for each distinct pin, in the list's order. A pinned key that isn't found has one unused row.
 - An empty pin is refused, and so is a key that's both pinned and bare under one type. The message names the first line at fault.
+- A sign-off is an unindented line: `reviewed`, spaces or tabs, a type, the line's last `=`, and a stamp of 16 lowercase hex digits. If it lacks one of those, it's refused by its line. `reviewed.Permit` still names a published type.
+- A sign-off's type is compared exactly with the name in a review's details. So types from two packages with one name share their lines, and each needs its own stamp among them.
+- A review can be signed off if its type is a named one, and its details don't say that it's an interface, can't be encoded, or comes from or depends on C. What a method that's always called leaves out of the details doesn't count.
+- A declaration names each type that's written in it, even in a constraint, a function's signature or an array's length, or beside a name from C. A constant isn't a type, so its file isn't covered.
+- An alias is covered if a covered declaration names it, or if it's among the arguments in the review's name for the type. Instances that differ only by aliases are one type, with the name and the stamp of the first that's found.
+- Two covered files may have the same printed name, as one in the module and one in GOROOT may. Each has its own line in the stamp, even if their bytes are the same.
+- A review that could be signed off but isn't ends with `covers FILES`, then `signed off only for OLD` for each distinct stamp of its type, in the list's order, and then the line to add.
+- The summary counts rows, and not types, both as due and as signed off. A listed type with no row that could be signed off has one `unused sign-off` line above it, in the list's order. One whose stamps are only out of date isn't unused.
 - Every route to a field is a key of its own, even where types point to each other a lot.
 - Unnamed structs that are written alike may show the first one's file and line.
 - A field with `omitempty` or `omitzero` counts as published.
@@ -39,4 +49,4 @@ None.
 - `--tags` takes the place of any tags in GOFLAGS. If it's repeated, the lists add up, where the go command keeps only the last.
 - An audit that needs a vendored package stops if vendor/modules.txt is missing or disagrees with go.mod, if a go.work applies, or if GOFLAGS has `-mod=mod` or `-mod=readonly` while a module is replaced by a folder.
 - An import path that's in two of the module, its vendor folder and GOROOT stops the audit, as it stops a build.
-- An approved list that names no type, or names one twice, is refused.
+- An approved list that names no published type, or names one twice, is refused.
