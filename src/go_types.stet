@@ -2,14 +2,35 @@
 
 pub type TypeId = distinct Int
 pub type FieldId = distinct Int
+pub type DeclarationId = distinct Int
+pub type FileId = distinct Int
 
 // Types refer to each other by id, since they can be recursive. Aliases are resolved, and embedded
 // structs that Go counts as identical have the same id.
-pub data Graph { types: List<GoType>, fields: List<Field> }
+pub data Graph {
+  types: List<GoType>,
+  fields: List<Field>,
+  declarations: List<Declaration>,
+  files: List<SourceFile>,
+}
 
 // `encoders` is in the order that encoding/json tries them. A pointer has none here, as they're
 // listed on the type that it points to.
-pub data GoType { name: Text, shape: Shape, encoders: List<Encoder> }
+pub data GoType {
+  name: Text,
+  shape: Shape,
+  encoders: List<Encoder>,
+
+  // For a named type, its own declaration and those in its type arguments. Other types have none.
+  declarations: List<DeclarationId>,
+}
+
+// A type's or an alias's declaration. `names` has every declared type that's written in it, whether
+// or not JSON depends on it. `files` has its own file and those of the type's encoding methods.
+pub data Declaration { names: List<DeclarationId>, files: List<FileId> }
+
+// `sha256` is the hash of the bytes that were parsed, in lowercase hex.
+pub data SourceFile { name: Text, sha256: Text }
 
 // An encoding method, such as MarshalJSON. If it's promoted from an embedded field, then `receiver`
 // is that field's type.
@@ -52,6 +73,8 @@ pub type Tag = unnamed | named(Text) | skipped
 
 pub fn Graph.go_type(self, id: TypeId) -> read GoType { @types[Int(id)] }
 pub fn Graph.field(self, id: FieldId) -> read Field { @fields[Int(id)] }
+pub fn Graph.declaration(self, id: DeclarationId) -> read Declaration { @declarations[Int(id)] }
+pub fn Graph.file(self, id: FileId) -> read SourceFile { @files[Int(id)] }
 
 // Returns what a pointer points to, or any other type as it is.
 pub fn Graph.without_pointer(self, id: TypeId) -> TypeId {

@@ -2,6 +2,7 @@
 package main
 
 import (
+	"encoding/hex"
 	"fmt"
 	"go/types"
 	"reflect"
@@ -17,7 +18,12 @@ func Load(moduleFolder, goRoot string, tagLists []string, names []TypeName) (Loa
 	if err != nil {
 		return Loaded{}, err
 	}
-	builder := graphBuilder{module: module, known: map[any][]knownType{}}
+	builder := graphBuilder{
+		module:         module,
+		known:          map[any][]knownType{},
+		declarationIDs: map[*types.TypeName]Int{},
+		fileIDs:        map[*gosource.File]Int{},
+	}
 	var roots []Int
 	for _, name := range names {
 		root, err := module.Lookup(name.ImportPath, name.Name)
@@ -33,6 +39,9 @@ type graphBuilder struct {
 	module *gosource.Module
 	graph  Graph
 	known  map[any][]knownType // By bucketOf.
+
+	declarationIDs map[*types.TypeName]Int
+	fileIDs        map[*gosource.File]Int
 }
 
 type knownType struct {
@@ -83,6 +92,57 @@ func (b *graphBuilder) addTypeAs(t types.Type, isEmbedded bool) Int {
 	b.graph.Types = append(b.graph.Types, GoType{Name: nameOf(t), Encoders: b.encodersOf(t)})
 	shape := b.shapeOf(t, isEmbedded)
 	b.graph.Types[id].Shape = shape
+	if _, isNamed := t.(*types.Named); isNamed {
+		b.graph.Types[id].Declarations = b.addDeclarations(gosource.NamesInType(t))
+	}
+	return id
+}
+
+// addDeclarations leaves out the types that have no file, such as error.
+func (b *graphBuilder) addDeclarations(names []*types.TypeName) []Int {
+	var ids []Int
+	for _, name := range names {
+		if b.module.IsDeclared(name) {
+			ids = append(ids, b.addDeclaration(name))
+		}
+	}
+	return ids
+}
+
+func (b *graphBuilder) addDeclaration(name *types.TypeName) Int {
+	if id, isKnown := b.declarationIDs[name]; isKnown {
+		return id
+	}
+
+	// A promoted method needs no search, as it's declared for a type that this one names.
+	files := []Int{b.addFileOf(name)}
+	if named, isNamed := name.Type().(*types.Named); isNamed {
+		for method := range named.Methods() {
+			for _, wanted := range encodingMethods {
+				if method.Name() == wanted.name {
+					files = append(files, b.addFileOf(method))
+				}
+			}
+		}
+	}
+
+	id := len(b.graph.Declarations)
+	b.declarationIDs[name] = id
+	b.graph.Declarations = append(b.graph.Declarations, Declaration{Files: files})
+	names := b.addDeclarations(b.module.NamesInDeclaration(name))
+	b.graph.Declarations[id].Names = names
+	return id
+}
+
+func (b *graphBuilder) addFileOf(object types.Object) Int {
+	file := b.module.FileOf(object)
+	id, isKnown := b.fileIDs[file]
+	if !isKnown {
+		id = len(b.graph.Files)
+		b.fileIDs[file] = id
+		hash := hex.EncodeToString(file.SHA256[:])
+		b.graph.Files = append(b.graph.Files, SourceFile{Name: file.Name, Sha256: hash})
+	}
 	return id
 }
 

@@ -3,6 +3,7 @@
 package gosource
 
 import (
+	"crypto/sha256"
 	"errors"
 	"fmt"
 	"go/ast"
@@ -30,6 +31,9 @@ type Module struct {
 	packages map[string]*types.Package
 	// Why the vendor folder can't be relied on. That only matters if a package is needed from it.
 	vendorError error
+	// These are noted as each package is read.
+	sources      map[*token.File]*File
+	declarations map[*types.TypeName]declaration
 }
 
 // Open reads the go.mod in folder. The standard library comes from goRoot.
@@ -50,6 +54,9 @@ func Open(folder, goRoot string, tagLists []string) (*Module, error) {
 		context:     context,
 		packages:    map[string]*types.Package{"unsafe": types.Unsafe},
 		vendorError: checkVendor(folder, mod),
+
+		sources:      map[*token.File]*File{},
+		declarations: map[*types.TypeName]declaration{},
 	}, nil
 }
 
@@ -83,6 +90,15 @@ func (m *Module) Position(object types.Object) string {
 	return strings.ToValidUTF8(fmt.Sprintf("%s:%d", position.Filename, position.Line), "\uFFFD")
 }
 
+// A File is one that the build reads. Its name is as in a position, so two may have the same one.
+type File struct {
+	Name   string
+	SHA256 [sha256.Size]byte
+}
+
+// FileOf returns the file that has a declaration, or nil for what's built into Go.
+func (m *Module) FileOf(object types.Object) *File { return m.sources[m.files.File(object.Pos())] }
+
 // Import implements types.Importer.
 func (m *Module) Import(importPath string) (*types.Package, error) {
 	if pkg, isKnown := m.packages[importPath]; isKnown {
@@ -110,10 +126,12 @@ func (m *Module) Import(importPath string) (*types.Package, error) {
 	if source.root == m.standard {
 		config.Importer = standardImporter{m}
 	}
-	pkg, err := config.Check(importPath, m.files, files, nil)
+	info := types.Info{Scopes: map[ast.Node]*types.Scope{}}
+	pkg, err := config.Check(importPath, m.files, files, &info)
 	if err != nil {
 		return nil, err
 	}
+	m.noteDeclarations(pkg, files, info.Scopes)
 	m.packages[importPath] = pkg
 	return pkg, nil
 }
@@ -198,6 +216,9 @@ func (m *Module) parse(source location) ([]*ast.File, error) {
 		file, err := parser.ParseFile(m.files, shown, text, parser.SkipObjectResolution)
 		if err != nil {
 			return nil, err
+		}
+		m.sources[m.files.File(file.Package)] = &File{
+			Name: strings.ToValidUTF8(shown, "\uFFFD"), SHA256: sha256.Sum256(text),
 		}
 		files = append(files, file)
 	}

@@ -1,0 +1,125 @@
+package gosource
+
+import (
+	"fmt"
+	"go/ast"
+	"go/token"
+	"go/types"
+)
+
+// A declaration is a type's or an alias's syntax, with the scope that its names are looked up in.
+type declaration struct {
+	spec  *ast.TypeSpec
+	scope *types.Scope
+}
+
+func (m *Module) noteDeclarations(
+	pkg *types.Package, files []*ast.File, scopes map[ast.Node]*types.Scope,
+) {
+	for _, file := range files {
+		for _, group := range file.Decls {
+			group, ok := group.(*ast.GenDecl)
+			if !ok || group.Tok != token.TYPE {
+				continue
+			}
+			for _, spec := range group.Specs {
+				spec := spec.(*ast.TypeSpec)
+				scope, isGeneric := scopes[spec]
+				if !isGeneric {
+					scope = scopes[file]
+				}
+				if name, ok := pkg.Scope().Lookup(spec.Name.Name).(*types.TypeName); ok {
+					m.declarations[name] = declaration{spec, scope}
+				}
+			}
+		}
+	}
+}
+
+// IsDeclared says whether a name has a declaration, as a built-in type or a type parameter doesn't.
+func (m *Module) IsDeclared(name *types.TypeName) bool {
+	_, isDeclared := m.declarations[name]
+	return isDeclared
+}
+
+// NamesInDeclaration returns each type that's written in a declaration. It reads the syntax, since
+// go/types forgets the B in `type A B`, and gives up on a type that mentions C.
+func (m *Module) NamesInDeclaration(name *types.TypeName) []*types.TypeName {
+	declared := m.declarations[name]
+	lookUp := func(ident *ast.Ident) types.Object {
+		_, object := declared.scope.LookupParent(ident.Name, token.NoPos)
+		return object
+	}
+
+	var names []*types.TypeName
+	var visit func(ast.Node) bool
+	visit = func(node ast.Node) bool {
+		var found types.Object
+		switch node := node.(type) {
+		case *ast.Field:
+			ast.Inspect(node.Type, visit) // Its own name may be spelled like a type's.
+		case *ast.Ident:
+			found = lookUp(node)
+		case *ast.SelectorExpr:
+			if qualifier, ok := node.X.(*ast.Ident); ok {
+				if pkg, ok := lookUp(qualifier).(*types.PkgName); ok {
+					found = pkg.Imported().Scope().Lookup(node.Sel.Name)
+				}
+			}
+			ast.Inspect(node.X, visit)
+		default:
+			return true
+		}
+		if name, isType := found.(*types.TypeName); isType {
+			names = append(names, name)
+		}
+		return false
+	}
+	ast.Inspect(declared.spec, visit)
+	return names
+}
+
+// NamesInType returns each named type and alias that's written when t is spelled out.
+func NamesInType(t types.Type) []*types.TypeName {
+	var names []*types.TypeName
+	add := func(part types.Type) { names = append(names, NamesInType(part)...) }
+	switch t := t.(type) {
+	case *types.Basic:
+	case *types.Named:
+		names = append(names, t.Origin().Obj())
+		for argument := range t.TypeArgs().Types() {
+			add(argument)
+		}
+	case *types.Alias:
+		names = append(names, t.Origin().Obj())
+		for argument := range t.TypeArgs().Types() {
+			add(argument)
+		}
+	case *types.Map:
+		add(t.Key())
+		add(t.Elem())
+	case interface{ Elem() types.Type }: // A pointer, a slice, an array or a channel.
+		add(t.Elem())
+	case *types.Struct:
+		for field := range t.Fields() {
+			add(field.Type())
+		}
+	case *types.Signature:
+		add(t.Params())
+		add(t.Results())
+	case *types.Tuple:
+		for variable := range t.Variables() {
+			add(variable.Type())
+		}
+	case *types.Interface:
+		for embedded := range t.EmbeddedTypes() {
+			add(embedded)
+		}
+		for method := range t.ExplicitMethods() {
+			add(method.Type())
+		}
+	default:
+		panic(fmt.Sprintf("no value has the type %s", t))
+	}
+	return names
+}

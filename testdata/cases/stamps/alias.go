@@ -1,0 +1,5 @@
+package stamps
+
+type Label = Word
+
+type Many[T any] = []T

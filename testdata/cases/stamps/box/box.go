@@ -1,0 +1,3 @@
+package box
+
+type Box[T any] struct{ value T }

@@ -1,0 +1,3 @@
+package box
+
+func (Box[T]) MarshalJSON() ([]byte, error) { return nil, nil }

@@ -1,0 +1,3 @@
+package stamps
+
+func (FromC) MarshalJSON() ([]byte, error) { return nil, nil }

@@ -1,0 +1,5 @@
+package stamps
+
+import . "cases/stamps/box"
+
+type DotImported struct{ box Box[int] }

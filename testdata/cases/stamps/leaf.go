@@ -1,0 +1,5 @@
+package stamps
+
+type Leaf struct{}
+
+type Getter interface{ Get() }

@@ -1,0 +1,3 @@
+package stamps
+
+type Word string
