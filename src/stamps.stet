@@ -1,6 +1,28 @@
-// Works out which files a review by hand depends on.
+// Sums up the files that a review by hand depends on, so that a change to any of them shows.
+import codec
 import graph as graphs
+import sha256
+import unicode
 import ./go_types { FileId, Graph, TypeId }
+
+const digit_count = 16
+
+// `files` has the names of the covered files, in the order that they're hashed.
+pub data Stamp { digits: Text, files: List<Text> }
+
+pub fn of_type(graph: Graph, id: TypeId) -> Stamp {
+  files = covered_files(graph, id)
+    .map(at => (as_printed(graph.file(at).name), graph.file(at).sha256))
+    .sorted()
+  listing = files.map(((name, hash)) => "{hash}  {name}\n").join("")
+  Stamp {
+    digits: codec.hex(sha256.sha256(listing))[..digit_count],
+    files: files.map(((name, _)) => name),
+  }
+}
+
+// The report's table replaces a tab or a newline in a file's name.
+fn as_printed(name: Str) -> Text { unicode.format_table([[name]], []).trim_suffix("\n") }
 
 fn covered_files(graph: Graph, id: TypeId) -> Set<FileId> {
   var files = Set<FileId>()
