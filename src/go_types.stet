@@ -25,6 +25,9 @@ pub data GoType {
   declarations: List<DeclarationId>,
 }
 
+// Built-in types don't count.
+pub fn GoType.is_named(self) -> Bool { not @declarations.is_empty() }
+
 // A type's or an alias's declaration. `names` has every declared type that's written in it, whether
 // or not JSON depends on it. `files` has its own file and those of the type's encoding methods.
 pub data Declaration { names: List<DeclarationId>, files: List<FileId> }

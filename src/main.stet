@@ -7,6 +7,7 @@ import ./approvals { Approval }
 import ./audit { Audit, Verdict }
 import ./loader { Loaded, Loader }
 import ./report
+import ./sign_offs
 
 // Lists the JSON keys of a Go module's published types, and compares them with an approved list.
 data Options {
@@ -82,11 +83,11 @@ fn run(options: Options) -> Verdict {
   for at, approval in approved {
     invariant audit.of_type.calls.size == at
 
-    audited = audit.of_type(graph, roots[at], approval)
-    print("{report.section(graph, audited)}\n")
-    audits.push(audited)
+    audits.push(audit.of_type(graph, roots[at], approval))
   }
 
+  ledger = sign_offs.judge(graph, audits)
+  for audited in audits { print("{report.section(graph, audited, ledger)}\n") }
   print(report.summary(audits))
   audit.verdict(audits)
 }

@@ -5,15 +5,16 @@ import ./expansion { Dropped, Use }
 import ./go_types { Called, Encoder, FieldId, Graph, Opacity }
 import ./key_paths { Step }
 import ./reviews { Review }
+import ./sign_offs { Ledger, Standing }
 
 // A status, a key and an explanation.
 type Row = List<Text>
 
 // `root` is the published type's name, which begins each chain.
-type Writer { graph: read Graph, root: Str }
+type Writer { graph: read Graph, ledger: read Ledger, root: Str }
 
-pub fn section(graph: Graph, audited: Audit) -> Text {
-  writer = Writer { graph, root: audited.type_name.name }
+pub fn section(graph: Graph, audited: Audit, ledger: Ledger) -> Text {
+  writer = Writer { graph, ledger, root: audited.type_name.name }
   rows = audited.keys.flat_map(checked => writer.key_rows(checked))
     + audited.lost.flat_map(field => writer.dropped_rows("lost", field, "cancels with"))
     + audited.hidden.flat_map(field => writer.dropped_rows("hidden", field, "outranked by"))
@@ -78,11 +79,21 @@ table obstacle(opacity: Opacity) -> Str {
 
 fn Writer.review_rows(self, review: Review) -> List<Row> {
   place = review.place
-  subject = "{use_prefix(place.used_as)}{@graph.go_type(place.type_id).name}"
+  name = @graph.go_type(place.type_id).name
+  subject = "{use_prefix(place.used_as)}{name}"
   var rows: List<Row> = [row("REVIEW", place.path, @origin(place.chain))]
   for encoder in review.encoders { rows += encoder_rows(subject, encoder) }
   if review.opacity is some(opacity) { rows.push(detail("{subject} {obstacle(opacity)}")) }
+  if @ledger.standing(review) is some(standing) { rows += standing_rows(name, standing) }
   rows
+}
+
+fn standing_rows(name: Str, standing: Standing) -> List<Row> {
+  stamp = standing.stamp
+  [
+    detail("covers {stamp.files.join(", ")}"),
+    detail("to sign off: reviewed {name} = {stamp.digits}"),
+  ]
 }
 
 fn encoder_rows(subject: Str, encoder: Encoder) -> List<Row> {

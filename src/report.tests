@@ -1,7 +1,9 @@
 import ./cases
 
 fn shown(folder: Str, name: Str, keys: [Str] = []) -> Text {
-  section(cases.load(folder, name).graph, cases.audited(folder, name, keys)).trim_suffix("\n")
+  graph = cases.load(folder, name).graph
+  audited = cases.audited(folder, name, keys)
+  section(graph, audited, sign_offs.judge(graph, [audited])).trim_suffix("\n")
 }
 
 test "an unapproved key is shown with each field that exposes it" {
@@ -93,12 +95,16 @@ test "a review says whose method it is" {
     "  REVIEW  (whole value)  Promoted",
     " ".repeat(27) + "methods.Promoted has the method (time.Time).MarshalJSON (time/time.go:8)",
     " ".repeat(27) + "that method comes from an embedded field, and leaves out the other fields",
+    " ".repeat(27) + "covers methods/methods.go, time/time.go, vendor/example.com/zones/zones.go",
+    " ".repeat(27) + "to sign off: reviewed methods.Promoted = 3962b8a1a005c892",
   ]
 }
 
 test "a review says when a method may be skipped" {
-  expect shown("methods", "ByPointer").ends_with(", which is skipped for a value with no address")
-  expect shown("methods", "Misdeclared").ends_with(", which encoding/json doesn't call")
+  expect shown("methods", "ByPointer")
+    .lines()[3]
+    .ends_with(", which is skipped for a value with no address")
+  expect shown("methods", "Misdeclared").lines()[3].ends_with(", which encoding/json doesn't call")
 }
 
 test "a review says why a type's keys can't be known" {
@@ -127,6 +133,16 @@ test "a review says why a type's keys can't be known" {
 test "a review says when the type is embedded, or is a map's key" {
   expect shown("methods", "Ambiguous").contains("  embedded time.Time has the method ")
   expect shown("methods", "Parts").contains("  the key type methods.AsText has the method ")
+}
+
+test "the line that signs a type off has just its name, however it's used" {
+  expect shown("methods", "Ambiguous").contains("  to sign off: reviewed time.Time = ")
+  expect shown("methods", "Parts").contains("  to sign off: reviewed methods.AsText = ")
+}
+
+test "a map that JSON can't hold can be signed off only if its method is sure to be called" {
+  expect shown("methods", "Set").contains("  to sign off: reviewed methods.Set = ")
+  expect shown("methods", "PointerSet").ends_with("  methods.PointerSet can't be encoded as JSON")
 }
 
 test "an embedded type from C marks its parent, where its fields would appear" {

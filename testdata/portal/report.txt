@@ -10,5 +10,7 @@ example.gov/portal/feed.Permit
                         cancels with Permit.Office.Phone (shared/shared.go:12)
   REVIEW      issued  Permit.Issued (feed/feed.go:13)
                         time.Time has the method (time.Time).MarshalJSON (time/time.go:LINE)
+                        covers time/time.go, time/zoneinfo.go
+                        to sign off: reviewed time.Time = STAMP
 
 FAILED: 3 keys, 1 unapproved, 2 lost fields, 1 to review by hand

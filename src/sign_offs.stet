@@ -1,0 +1,37 @@
+// Works out where each review stands. That's done after the audits, so it can't change their rows.
+import ./audit { Audit }
+import ./go_types { Graph, TypeId }
+import ./reviews { Review }
+import ./stamps { Stamp }
+
+// Where a review stands, if it's one that can be signed off.
+pub data Standing { stamp: Stamp }
+
+// Each type is stamped once, however many rows it has.
+pub type Ledger { by_type: Map<TypeId, Standing> }
+
+// Returns none for a review that can't be signed off.
+pub fn Ledger.standing(self, review: Review) -> read Standing? {
+  if has_obstacle(review) { return none }
+  @by_type.get(review.place.type_id)
+}
+
+// Whether the review's details name an interface, C, or a type that can't be encoded.
+fn has_obstacle(review: Review) -> Bool {
+  review.opacity is not none or review.encoders.any(encoder => encoder.called is :unknown)
+}
+
+pub fn judge(graph: Graph, audits: [Audit]) -> Ledger {
+  var by_type = Map<TypeId, Standing>()
+  for audited in audits {
+    for review in audited.to_review {
+      id = review.place.type_id
+      if by_type.has(id) or has_obstacle(review) { continue }
+      if graph.go_type(id).is_named() {
+        by_type[id] = Standing { stamp: stamps.of_type(graph, id) }
+      }
+    }
+  }
+
+  Ledger { by_type }
+}
