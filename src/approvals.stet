@@ -3,8 +3,12 @@
 //     example.gov/portal/feed.Permit
 //       id
 //       holder.name = Permit.Holder.Name
+//     reviewed shared.Holder = 3f2a9c1d04be7a10
 import ./key_paths { KeyPath }
 import ./loader { TypeName }
+import ./stamps
+
+const blank = ascii_set(" \t")
 
 // What a key is approved for. Pins are kept in the list's order.
 pub type Scope = any_field | pinned(Set<Text>)
@@ -20,6 +24,11 @@ pub spec fn Approval.allows(self, path: KeyPath, pin: Text) -> Bool {
   }
 }
 
+// The stamps that are listed for each type's name. Both are kept in the list's order.
+pub type SignOffs = Map<Text, Set<Text>>
+
+pub data ApprovedList { approvals: List<Approval> = [], sign_offs: SignOffs = Map() }
+
 pub table Mistake | message: LogLine {
   bad_type        | "expected a type such as example.gov/feed.Permit, or an indented key"
   repeated_type   | "this type is listed twice"
@@ -27,6 +36,8 @@ pub table Mistake | message: LogLine {
   key_before_type | "a key has to come after the type that it belongs to"
   empty_pin       | "expected a pin such as Permit.Record.Note after the ="
   pinned_and_bare | "this key is listed both with a pin and without, which would void the pin"
+  bad_sign_off    | "expected a sign-off such as reviewed shared.Holder = 3f2a9c1d04be7a10"
+  bad_stamp       | "expected a stamp of 16 lowercase hex digits after the ="
 }
 
 pub type Error = at_line(Int, Mistake) | no_types
@@ -40,33 +51,43 @@ pub Error is Shown {
   }
 }
 
-pub fn parse(text: Str) -> List<Approval> {
+pub fn parse(text: Str) -> ApprovedList {
   // A list that was emptied by mistake can't pass as a clean audit.
-  claim if succeeds { result.size > 0 }
+  claim if succeeds { result.approvals.size > 0 }
 
-  var approvals = List<Approval>()
+  var list = ApprovedList {}
   for index, line in text.trim_prefix("\u{feff}").lines() {
-    add_line(edit approvals, line) catch mistake { fail Error.at_line(index + 1, mistake) }
+    list.add_line(line) catch mistake { fail Error.at_line(index + 1, mistake) }
   }
 
-  if approvals.is_empty() { fail Error.no_types }
-  approvals
+  if list.approvals.is_empty() { fail Error.no_types }
+  list
 }
 
-fn add_line(edit approvals: List<Approval>, line: Str) {
+fn ApprovedList.add_line(edit self, line: Str) {
   content = line.trim()
   if content.is_empty() or content.starts_with("#") { return }
 
   if line[0].is_space() {
-    edit approval = approvals.last() else fail Mistake.key_before_type
+    edit approval = @approvals.last() else fail Mistake.key_before_type
     (key, pin) = cut_pin(content)
     if key.is_empty() { fail Mistake.bad_key }
     approval.add(key_paths.parse(key) else fail Mistake.bad_key, pin)
+  } else if content.split_in(blank).first() == "reviewed" {
+    (name, some(stamp)) =
+      content.trim_prefix("reviewed").cut_last('=') else fail Mistake.bad_sign_off
+    @add_sign_off(name.trim(), stamp.trim())
   } else {
     type_name = parse_type_name(content) else fail Mistake.bad_type
-    if approvals.any(earlier => earlier.type_name == type_name) { fail Mistake.repeated_type }
-    approvals.push(Approval { type_name })
+    if @approvals.any(earlier => earlier.type_name == type_name) { fail Mistake.repeated_type }
+    @approvals.push(Approval { type_name })
   }
+}
+
+fn ApprovedList.add_sign_off(edit self, name: Str, stamp: Str) {
+  if name.is_empty() { fail Mistake.bad_sign_off }
+  if not stamps.is_well_formed(stamp) { fail Mistake.bad_stamp }
+  @sign_offs.get_or_insert(name, Set()).add(stamp)
 }
 
 // Splits a key's line at the first = that isn't in a quoted name.

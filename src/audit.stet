@@ -13,6 +13,7 @@ import ./reviews { Review }
 import ./routes {
   calls_method, cancels, flattened, is_object, is_reached, leads_to, shapes_keys_of,
 }
+import ./sign_offs { Ledger }
 
 // `unmatched_pins` has the key's pins if none of them matches it.
 pub data CheckedKey { key: Key, is_approved: Bool, unmatched_pins: List<Text> = [] }
@@ -22,8 +23,8 @@ pub data Audit {
   keys: List<CheckedKey>,
   lost: List<Dropped>,
   hidden: List<Dropped>,
-  to_review: List<Review>,
-  unused: List<KeyPath>,  // Approved, but not found, so a new field could take one unnoticed.
+  to_review: List<Review>,  // Whether or not they're signed off.
+  unused: List<KeyPath>,    // Approved, but not found, so a new field could take one unnoticed.
 }
 
 // Whether the value at `path` is inside a recursive type, where a ** stands for its keys.
@@ -186,15 +187,17 @@ fn pin_of(graph: Graph, type_name: TypeName, key: Key) -> Text {
 
 pub type Verdict = passed | needs_review | failed
 
-pub fn verdict(audits: [Audit]) -> Verdict {
+pub fn verdict(audits: [Audit], ledger: Ledger) -> Verdict {
   claim (result is :failed) == any audit in audits {
     any checked in audit.keys { not checked.is_approved }
   }
 
   claim (result is :passed) == every audit in audits {
-    audit.to_review.size == 0 and every checked in audit.keys { checked.is_approved }
+    (every review in audit.to_review { ledger.clears(review) })
+      and every checked in audit.keys { checked.is_approved }
   }
 
   if audits.any(audit => audit.keys.any(checked => not checked.is_approved)) { return :failed }
-  if audits.any(audit => not audit.to_review.is_empty()) { :needs_review } else { :passed }
+  is_clear = audits.all(audit => audit.to_review.all(review => ledger.clears(review)))
+  if is_clear { :passed } else { :needs_review }
 }

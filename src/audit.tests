@@ -26,9 +26,9 @@ test "the worst type decides the verdict" {
   clean = cases.audited("nesting", "Addresses", ["[].town"])
   with_method = cases.audited("methods", "ByPointer", ["Secret"])
   leaking = cases.audited("nesting", "Addresses", [])
-  expect verdict([clean]) == :passed
-  expect verdict([clean, with_method]) == :needs_review
-  expect verdict([with_method, leaking, clean]) == :failed
+  expect verdict([clean], cases.unsigned()) == :passed
+  expect verdict([clean, with_method], cases.unsigned()) == :needs_review
+  expect verdict([with_method, leaking, clean], cases.unsigned()) == :failed
 }
 
 test "only the exact origin matches a pin" {
@@ -62,7 +62,9 @@ test "every kind of key can be pinned, and any one match approves it" {
     "steps[].next.**=steps[]",
   ])
 
-  expect audit.keys.size == 8 and audit.unused.is_empty() and verdict([audit]) == :passed
+  expect audit.keys.size == 8
+    and audit.unused.is_empty()
+    and verdict([audit], cases.unsigned()) == :passed
 }
 
 test "a ** is pinned to what it repeats, and not to its origin" {

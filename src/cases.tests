@@ -4,6 +4,7 @@ import ./approvals
 import ./audit { Audit }
 import ./go_types { Field, Graph, TypeId }
 import ./loader { Loader, TypeName }
+import ./sign_offs { Ledger }
 
 pub data Case { graph: Graph, root: TypeId }
 
@@ -18,8 +19,11 @@ pub fn load(folder: Str, name: Str, build_tags: [Text] = []) -> Case {
 pub fn audited(folder: Str, name: Str, keys: [Str]) -> Audit {
   Case { graph, root } = load(folder, name)
   approved = approvals.parse("{folder}.{name}\n {keys.join("\n ")}")
-  audit.of_type(graph, root, approved[0])
+  audit.of_type(graph, root, approved.approvals[0])
 }
+
+// A ledger in which no review is signed off.
+pub fn unsigned() -> Ledger { sign_offs.judge(load("builds", "T").graph, [], Map()) }
 
 pub fn Case.declared_names(self) -> List<Text> { @declared_fields().map(field => field.name) }
 

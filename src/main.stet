@@ -3,7 +3,7 @@ import cli
 import grants
 import io
 import system
-import ./approvals { Approval }
+import ./approvals { Approval, ApprovedList }
 import ./audit { Audit, Verdict }
 import ./loader { Loaded, Loader }
 import ./report
@@ -30,7 +30,7 @@ table exit_code(verdict: Verdict) -> u8 {
 // The audit couldn't be finished, and the program exits with 2.
 type Failure { message: Text }
 
-fn read_approvals(file: cli.File) -> List<Approval> {
+fn read_approvals(file: cli.File) -> ApprovedList {
   text = io.read_text(file.path()) catch e { fail Failure { message: "{e.unquoted()}" } }
   approvals.parse(text) catch e { fail Failure { message: "{file.text()}: {e}" } }
 }
@@ -56,12 +56,16 @@ fn run(options: Options) -> Verdict {
 
   // There's an audit for each type on the list, and any one of them can keep the run from passing.
   claim if succeeds {
-    any read_approvals(_) returned approved { audit.of_type.calls.size == approved.size }
+    any read_approvals(_) returned list { audit.of_type.calls.size == list.approvals.size }
   }
 
+  claim if succeeds { sign_offs.judge returned _ }
   claim if succeeds and result is :passed {
     every audit.of_type(_, _, _) returned audited {
-      audited.to_review.size == 0 and every checked in audited.keys { checked.is_approved }
+      (every checked in audited.keys { checked.is_approved })
+        and not any sign_offs.judge(_, _, _) returned ledger {
+          any review in audited.to_review { not ledger.clears(review) }
+        }
     }
   }
 
@@ -76,20 +80,20 @@ fn run(options: Options) -> Verdict {
     any audit.of_type(_, _, _) returned audited { audited.to_review.size > 0 }
   }
 
-  approved = read_approvals(options.approved)
-  Loaded { graph, roots } = load_types(options, approved)
+  list = read_approvals(options.approved)
+  Loaded { graph, roots } = load_types(options, list.approvals)
 
   var audits = List<Audit>()
-  for at, approval in approved {
+  for at, approval in list.approvals {
     invariant audit.of_type.calls.size == at
 
     audits.push(audit.of_type(graph, roots[at], approval))
   }
 
-  ledger = sign_offs.judge(graph, audits)
+  ledger = sign_offs.judge(graph, audits, list.sign_offs)
   for audited in audits { print("{report.section(graph, audited, ledger)}\n") }
-  print(report.summary(audits))
-  audit.verdict(audits)
+  print(report.summary(audits, ledger))
+  audit.verdict(audits, ledger)
 }
 
 fn main() -> u8 {

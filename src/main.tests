@@ -123,6 +123,74 @@ test "approving every key doesn't clear a review" with scenarios {
   })
 }
 
+// Returns the sign-offs that a report offers, as lines for the list.
+fn offered(result: CommandResult) -> List<Text> {
+  result.stdout.lines().filter_map(line => line.trim().strip_prefix("to sign off: "))
+}
+
+test "copying the offered line signs off every row of its type" with scenarios {
+  stdout = """
+    cases/methods.ByValue
+      REVIEW  (whole value)  ByValue
+                               methods.ByValue has the method (methods.ByValue).MarshalJSON (methods/methods.go:7)
+                               signed off
+
+    cases/methods.Ambiguous
+    """
+  with_tool(() => {
+    list = "cases/methods.ByValue\ncases/methods.Ambiguous\n Secret"
+    [by_value, _, time] = offered(run_audit(list)) else panic("expected three reviews")
+    partly = run_audit("{by_value}\n{list}")
+    expect partly.exit_code == 3 and partly.stdout.starts_with(stdout)
+    expect offered(partly) == [time]
+    expect partly.stdout.lines().last()
+      == "NEEDS REVIEW: 1 key, 0 unapproved, 0 lost fields, 1 to review by hand, 2 signed off"
+
+    fully = run_audit("{by_value}\n{list}\n{time}")
+    expect fully.exit_code == 0
+    expect fully.stdout.lines().last()
+      == "PASSED: 1 key, 0 unapproved, 0 lost fields, 0 to review by hand, 3 signed off"
+  })
+}
+
+test "a sign-off approves no key" with scenarios {
+  with_tool(() => {
+    list = "cases/methods.ByPointer"
+    result = run_audit("{list}\n{offered(run_audit(list))[0]}")
+    expect result.exit_code == 1
+    expect result.stdout.lines().last()
+      == "FAILED: 1 key, 1 unapproved, 0 lost fields, 0 to review by hand, 1 signed off"
+  })
+}
+
+test "a review is due until one of its type's stamps is today's" with scenarios {
+  with_tool(() => {
+    stale = ["1", "0", "1"].map(digit => "reviewed methods.ByValue = {digit.repeat(16)}\n").join("")
+    result = run_audit("{stale}cases/methods.ByValue")
+    today = offered(result)[0]
+    expect result.exit_code == 3
+    expect result.stdout.lines()[3..7].map(line => Text(line.trim())) == [
+      "covers methods/methods.go",
+      "signed off only for 1111111111111111",
+      "signed off only for 0000000000000000",
+      "to sign off: {today}",
+    ]
+
+    expect run_audit("{stale}{today}\n{stale}cases/methods.ByValue").exit_code == 0
+  })
+}
+
+// AsText is declared in the same file as ByValue, so they have the same stamp.
+test "today's stamp signs off only the type that's named, exactly" with scenarios {
+  with_tool(() => {
+    list = "cases/methods.ByValue"
+    line = offered(run_audit(list))[0]
+    for name in ["methods.AsText", "ByValue", "cases/methods.ByValue", "methods.byvalue"] {
+      expect run_audit("{list}\n{line.replace("methods.ByValue", name)}").exit_code == 3
+    }
+  })
+}
+
 test "a method isn't overlooked because its type has an argument from C" with scenarios {
   with_tool(() => {
     expect run_audit("cases/builds.PromotedPastC\n Title").exit_code == 3

@@ -89,11 +89,11 @@ fn Writer.review_rows(self, review: Review) -> List<Row> {
 }
 
 fn standing_rows(name: Str, standing: Standing) -> List<Row> {
-  stamp = standing.stamp
-  [
-    detail("covers {stamp.files.join(", ")}"),
-    detail("to sign off: reviewed {name} = {stamp.digits}"),
-  ]
+  :due(today, listed) = standing else return [detail("signed off")]
+  var rows: List<Row> = [detail("covers {today.files.join(", ")}")]
+  for digits in listed { rows.push(detail("signed off only for {digits}")) }
+  rows.push(detail("to sign off: reviewed {name} = {today.digits}"))
+  rows
 }
 
 fn encoder_rows(subject: Str, encoder: Encoder) -> List<Row> {
@@ -117,20 +117,22 @@ table headline(verdict: Verdict) -> Str {
   :failed       => "FAILED"
 }
 
-pub fn summary(audits: [Audit]) -> Text {
-  claim result.starts_with("PASSED") == (audit.verdict(audits) is :passed)
-  claim result.starts_with("FAILED") == (audit.verdict(audits) is :failed)
+pub fn summary(audits: [Audit], ledger: Ledger) -> Text {
+  claim result.starts_with("PASSED") == (audit.verdict(audits, ledger) is :passed)
+  claim result.starts_with("FAILED") == (audit.verdict(audits, ledger) is :failed)
 
   keys = audits.sum(audited => audited.keys.size)
   unapproved = audits.sum(audited => audited.keys.count(checked => not checked.is_approved))
   lost = audits.sum(audited => audited.lost.size)
-  to_review = audits.sum(audited => audited.to_review.size)
-  counts = [
+  signed_off = audits.sum(audited => audited.to_review.count(review => ledger.clears(review)))
+  to_review = audits.sum(audited => audited.to_review.size) - signed_off
+  var counts: List<Text> = [
     keys.with_noun("key", "keys"),
     "{unapproved.with_commas()} unapproved",
     lost.with_noun("lost field", "lost fields"),
     "{to_review.with_commas()} to review by hand",
   ]
 
-  "{headline(audit.verdict(audits))}: {counts.join(", ")}\n"
+  if signed_off > 0 { counts.push("{signed_off.with_commas()} signed off") }
+  "{headline(audit.verdict(audits, ledger))}: {counts.join(", ")}\n"
 }

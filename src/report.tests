@@ -3,7 +3,7 @@ import ./cases
 fn shown(folder: Str, name: Str, keys: [Str] = []) -> Text {
   graph = cases.load(folder, name).graph
   audited = cases.audited(folder, name, keys)
-  section(graph, audited, sign_offs.judge(graph, [audited])).trim_suffix("\n")
+  section(graph, audited, sign_offs.judge(graph, [audited], Map())).trim_suffix("\n")
 }
 
 test "an unapproved key is shown with each field that exposes it" {
@@ -173,8 +173,8 @@ test "the summary says PASSED only when no review remains" {
   clean = cases.audited("nesting", "Addresses", ["[].town"])
   to_review =
     each(cases.audited("methods", "ByValue", []), cases.audited("builds", "WithC", ["When"]))
-  expect summary([clean]).starts_with("PASSED: ")
-  expect summary([clean, to_review, clean]).starts_with("NEEDS REVIEW: ")
+  expect summary([clean], cases.unsigned()).starts_with("PASSED: ")
+  expect summary([clean, to_review, clean], cases.unsigned()).starts_with("NEEDS REVIEW: ")
 }
 
 test "the summary counts over all types" {
@@ -182,5 +182,6 @@ test "the summary counts over all types" {
     cases.audited("embedding", "Diamond", []),
     cases.audited("methods", "ByPointer", ["Secret"]),
   ]
-  expect summary(audits) == "FAILED: 2 keys, 1 unapproved, 2 lost fields, 1 to review by hand\n"
+  expect summary(audits, cases.unsigned())
+    == "FAILED: 2 keys, 1 unapproved, 2 lost fields, 1 to review by hand\n"
 }

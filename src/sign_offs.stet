@@ -1,11 +1,12 @@
 // Works out where each review stands. That's done after the audits, so it can't change their rows.
+import ./approvals { SignOffs }
 import ./audit { Audit }
 import ./go_types { Graph, TypeId }
 import ./reviews { Review }
 import ./stamps { Stamp }
 
 // Where a review stands, if it's one that can be signed off.
-pub data Standing { stamp: Stamp }
+pub type Standing = signed_off | due(today: Stamp, listed: List<Text>)
 
 // Each type is stamped once, however many rows it has.
 pub type Ledger { by_type: Map<TypeId, Standing> }
@@ -16,22 +17,28 @@ pub fn Ledger.standing(self, review: Review) -> read Standing? {
   @by_type.get(review.place.type_id)
 }
 
+pub fn Ledger.clears(self, review: Review) -> Bool { @standing(review) is some(:signed_off) }
+
 // Whether the review's details name an interface, C, or a type that can't be encoded.
 fn has_obstacle(review: Review) -> Bool {
   review.opacity is not none or review.encoders.any(encoder => encoder.called is :unknown)
 }
 
-pub fn judge(graph: Graph, audits: [Audit]) -> Ledger {
+pub fn judge(graph: Graph, audits: [Audit], listed: SignOffs) -> Ledger {
   var by_type = Map<TypeId, Standing>()
   for audited in audits {
     for review in audited.to_review {
       id = review.place.type_id
       if by_type.has(id) or has_obstacle(review) { continue }
-      if graph.go_type(id).is_named() {
-        by_type[id] = Standing { stamp: stamps.of_type(graph, id) }
-      }
+      if graph.go_type(id).is_named() { by_type[id] = standing_of(graph, id, listed) }
     }
   }
 
   Ledger { by_type }
+}
+
+fn standing_of(graph: Graph, id: TypeId, listed: SignOffs) -> Standing {
+  today = stamps.of_type(graph, id)
+  signed = listed.get(graph.go_type(id).name) else return :due(today, [])
+  if signed.has(today.digits) { :signed_off } else { :due(today, signed.keys()) }
 }

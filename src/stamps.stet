@@ -21,6 +21,10 @@ pub fn of_type(graph: Graph, id: TypeId) -> Stamp {
   }
 }
 
+pub fn is_well_formed(digits: Str) -> Bool {
+  digits.size == digit_count and digits.bytes.all(byte => byte is '0'..='9' | 'a'..='f')
+}
+
 // The report's table replaces a tab or a newline in a file's name.
 fn as_printed(name: Str) -> Text { unicode.format_table([[name]], []).trim_suffix("\n") }
 
