@@ -92,7 +92,7 @@ fn run(options: Options) -> Verdict {
 
   ledger = sign_offs.judge(graph, audits, list.sign_offs)
   for audited in audits { print("{report.section(graph, audited, ledger)}\n") }
-  print(report.summary(audits, ledger))
+  print(report.unused_sign_offs(ledger) + report.summary(audits, ledger))
   audit.verdict(audits, ledger)
 }
 

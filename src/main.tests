@@ -191,6 +191,50 @@ test "today's stamp signs off only the type that's named, exactly" with scenario
   })
 }
 
+test "an unused sign-off is listed once, above the summary, and doesn't fail the audit"
+    with scenarios {
+  stdout = """
+    cases/builds.T
+      approved  Public  T.Public (builds/public.go:5)
+
+    unused sign-off: m.Gone
+    unused sign-off: builds.T
+    PASSED: 1 key, 0 unapproved, 0 lost fields, 0 to review by hand
+
+    """
+  with_tool(() => {
+    lines = [("m.Gone", "0"), ("builds.T", "0"), ("m.Gone", "1")].map(
+      ((name, digit)) => "reviewed {name} = {digit.repeat(16)}\n"
+    )
+    expect run_audit("{lines.join("")}cases/builds.T\n Public") == CommandResult { stdout }
+  })
+}
+
+test "a sign-off that's only out of date isn't unused" with scenarios {
+  with_tool(() => {
+    list = "cases/methods.ByValue\ncases/builds.T\nreviewed methods.ByValue = 0000000000000000"
+    expect not run_audit(list).stdout.contains("unused")
+  })
+}
+
+test "a review that can't be signed off stays due, even with its file's stamp" with scenarios {
+  with_tool(() => {
+    for (list, neighbor, name) in [
+      ("cases/methods.marshaler", "cases/methods.ByValue", "methods.marshaler"),
+      ("cases/methods.PointerSet", "cases/methods.ByValue", "methods.PointerSet"),
+      ("cases/builds.Moment", "cases/builds.Sealed[int]", "builds.Moment"),
+      ("cases/builds.PromotedPastC\n Title", "cases/builds.Sealed[int]", "builds.PromotedPastC"),
+    ] {
+      stamp = offered(run_audit(neighbor))[0].last_bytes(16)
+      before = run_audit(list)
+      stdout = before.stdout.replace("NEEDS", "unused sign-off: {name}\nNEEDS")
+      expect offered(before).is_empty()
+      expect run_audit("{list}\nreviewed {name} = {stamp}")
+        == CommandResult { exit_code: 3, stdout }
+    }
+  })
+}
+
 test "a method isn't overlooked because its type has an argument from C" with scenarios {
   with_tool(() => {
     expect run_audit("cases/builds.PromotedPastC\n Title").exit_code == 3

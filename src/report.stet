@@ -111,6 +111,10 @@ fn encoder_rows(subject: Str, encoder: Encoder) -> List<Row> {
   rows
 }
 
+pub fn unused_sign_offs(ledger: Ledger) -> Text {
+  ledger.unused.map(name => "unused sign-off: {name}\n").join("")
+}
+
 table headline(verdict: Verdict) -> Str {
   :passed       => "PASSED"
   :needs_review => "NEEDS REVIEW"

@@ -8,8 +8,10 @@ import ./stamps { Stamp }
 // Where a review stands, if it's one that can be signed off.
 pub type Standing = signed_off | due(today: Stamp, listed: List<Text>)
 
-// Each type is stamped once, however many rows it has.
-pub type Ledger { by_type: Map<TypeId, Standing> }
+pub type Ledger {
+  by_type: Map<TypeId, Standing>,   // Each type is stamped once, however many rows it has.
+  pub readonly unused: List<Text>,  // The listed types with no row that could be signed off.
+}
 
 // Returns none for a review that can't be signed off.
 pub fn Ledger.standing(self, review: Review) -> read Standing? {
@@ -34,7 +36,8 @@ pub fn judge(graph: Graph, audits: [Audit], listed: SignOffs) -> Ledger {
     }
   }
 
-  Ledger { by_type }
+  names = Set.of(by_type.map((id, _) => graph.go_type(id).name))
+  Ledger { by_type, unused: listed.keys().filter(name => not names.has(name)) }
 }
 
 fn standing_of(graph: Graph, id: TypeId, listed: SignOffs) -> Standing {
