@@ -1,0 +1,218 @@
+#!/usr/bin/env python3
+"""Runs small modules through the built program, and compares whole reports, stamps included."""
+import os, pathlib, re, subprocess, tempfile
+
+METHOD = "() ([]byte, error) { return nil, nil }\n"
+
+
+def audit(files, approved):
+    with tempfile.TemporaryDirectory() as folder:
+        given = {"site/go.mod": "module m\n\ngo 1.24\n", "goroot/VERSION": "go1.24.0\n"}
+        for name, text in {**given, **files, "approved.txt": approved}.items():
+            path = pathlib.Path(folder, name)
+            path.parent.mkdir(parents=True, exist_ok=True)
+            path.write_bytes(text.encode())
+        command = [os.environ["PROGRAM"], "site", "approved.txt", "--goroot", "goroot"]
+        return subprocess.run(command, cwd=folder, capture_output=True, encoding="utf-8")
+
+
+def check(files, approved, exit_code, report):
+    result = audit(files, approved)
+    assert result.stdout == report, f"expected\n{report}\nand found\n{result.stdout}{result.stderr}"
+    assert result.returncode == exit_code, f"exited with {result.returncode} after\n{report}"
+
+
+def offered(result):
+    return re.findall("to sign off: (.*)", result.stdout)
+
+
+def struct(name, *fields):
+    return f"type {name} struct {{\n" + "".join(f"\t{field}\n" for field in fields) + "}\n"
+
+
+PERMIT = ['Holder Holder `json:"holder"`', 'Past []*Holder `json:"past"`']
+HOLDER = {
+    "site/permit.go": "package m\n" + struct("Permit", *PERMIT),
+    "site/holder.go":
+        "package m\n" + struct("Holder", "person Person") + f"func (Holder) MarshalJSON{METHOD}",
+    "site/person.go": "package m\n" + struct("Person", "Name string"),
+    "site/other.go": "package m\n" + struct("Other", "Holder Holder"),
+}
+KEYS = "m.Permit\n  holder = Permit.Holder\n  past = Permit.Past\n"
+SIGNED = "reviewed m.Holder = 647a4e2fa9fbb698\n"
+
+
+def holder_is_due(today, *listed):
+    details = "".join(f"{' ' * 22}{line}\n" for line in [
+        "m.Holder has the method (m.Holder).MarshalJSON (holder.go:5)",
+        "covers holder.go, person.go",
+        *(f"signed off only for {stamp}" for stamp in listed),
+        f"to sign off: reviewed m.Holder = {today}",
+    ])
+    return f"""\
+m.Permit
+  approved  holder  Permit.Holder (permit.go:3)
+  approved  past    Permit.Past (permit.go:4)
+  REVIEW    holder  Permit.Holder (permit.go:3)
+{details}  REVIEW    past[]  Permit.Past (permit.go:4)
+{details}
+NEEDS REVIEW: 2 keys, 0 unapproved, 0 lost fields, 2 to review by hand
+"""
+
+
+check(HOLDER, KEYS, 3, holder_is_due("647a4e2fa9fbb698"))
+
+# One match signs off every row, wherever its line is. The files that use the type don't count.
+check(
+    {**HOLDER,
+     "site/permit.go": "package m\n" + struct("Permit", *PERMIT, 'Reviewed bool `json:"reviewed"`')},
+    f"reviewed m.Holder = 0000000000000000\n{KEYS}reviewed\tm.Holder=647a4e2fa9fbb698 \n"
+    "  reviewed = Permit.Reviewed\nm.Holder\n",
+    0, """\
+m.Permit
+  approved  holder    Permit.Holder (permit.go:3)
+  approved  past      Permit.Past (permit.go:4)
+  approved  reviewed  Permit.Reviewed (permit.go:5)
+  REVIEW    holder    Permit.Holder (permit.go:3)
+                        m.Holder has the method (m.Holder).MarshalJSON (holder.go:5)
+                        signed off
+  REVIEW    past[]    Permit.Past (permit.go:4)
+                        m.Holder has the method (m.Holder).MarshalJSON (holder.go:5)
+                        signed off
+
+m.Holder
+  REVIEW  (whole value)  Holder
+                           m.Holder has the method (m.Holder).MarshalJSON (holder.go:5)
+                           signed off
+
+PASSED: 3 keys, 0 unapproved, 0 lost fields, 0 to review by hand, 3 signed off
+""")
+
+# A note that's added to a type inside the reviewed one makes the review due again.
+grown = "package m\n" + struct("Person", "Name string", "InternalNote string")
+check(
+    {**HOLDER, "site/person.go": grown},
+    f"{KEYS}{SIGNED}reviewed m.Holder = 1111111111111111\n{SIGNED}",
+    3, holder_is_due("1a965dd6e9998e86", "647a4e2fa9fbb698", "1111111111111111"))
+
+check(
+    HOLDER, f"{KEYS}reviewed m.Holder = 7b9f38e5047ea648\n",
+    3, holder_is_due("647a4e2fa9fbb698", "7b9f38e5047ea648"))
+
+refused = audit(HOLDER, f"{KEYS}{SIGNED}reviewed m.Holder = 647a4e2fa9fbb69\n")
+assert (refused.returncode, refused.stdout) == (2, "") and "line 5" in refused.stderr, refused
+
+# A sign-off approves no key and clears no other review, even inside its type.
+check({
+    "site/permit.go": 'package m\nimport "clock"\n'
+        + struct("Permit", "Fee Fee", "Counts map[Status]int")
+        + struct("Fee", "Amount int", "Due clock.Time") + f"func (*Fee) MarshalJSON{METHOD}",
+    "site/status.go": f"package m\ntype Status int\nfunc (Status) MarshalText{METHOD}",
+    "goroot/src/clock/clock.go":
+        f"package clock\ntype Time struct{{ wall int }}\nfunc (Time) MarshalJSON{METHOD}",
+}, """\
+m.Permit
+  Fee
+  Fee.Due
+  Counts
+  Counts.*
+reviewed m.Fee = f665a3fffad9813b
+reviewed m.Status = d8d949703f2889dc
+""", 1, """\
+m.Permit
+  approved    Fee         Permit.Fee (permit.go:4)
+  UNAPPROVED  Fee.Amount  Permit.Fee.Amount (permit.go:8)
+                            through field Fee (permit.go:4)
+  approved    Fee.Due     Permit.Fee.Due (permit.go:9)
+  approved    Counts      Permit.Counts (permit.go:5)
+  approved    Counts.*    Permit.Counts (permit.go:5)
+  REVIEW      Fee         Permit.Fee (permit.go:4)
+                            m.Fee has the method (*m.Fee).MarshalJSON (permit.go:11), which is skipped for a value with no address
+                            signed off
+  REVIEW      Fee.Due     Permit.Fee.Due (permit.go:9)
+                            clock.Time has the method (clock.Time).MarshalJSON (clock/clock.go:3)
+                            covers clock/clock.go
+                            to sign off: reviewed clock.Time = db1e08126b6454ac
+  REVIEW      Counts.*    Permit.Counts (permit.go:5)
+                            the key type m.Status has the method (m.Status).MarshalText (status.go:3)
+                            signed off
+
+FAILED: 5 keys, 1 unapproved, 0 lost fields, 1 to review by hand, 2 signed off
+""")
+
+# Neither an interface nor an unnamed type can be signed off.
+check({
+    "site/permit.go": "package m\n" + struct("Permit", "Extra Extra", "Bare struct{ Day }", "Day Day"),
+    "site/extra.go": "package m\ntype Extra interface{}\n",
+    "site/day.go": f"package m\ntype Day int\nfunc (Day) MarshalJSON{METHOD}",
+}, """\
+m.Permit
+  Extra
+  Bare
+  Day
+reviewed m.Gone = 1111111111111111
+reviewed m.Extra = 6a1aef879165122c
+reviewed m.Gone = 0000000000000000
+reviewed m.Day = 914e30aa8ef9fb38
+reviewed struct{m.Day} = 914e30aa8ef9fb38
+""", 3, """\
+m.Permit
+  approved  Extra  Permit.Extra (permit.go:3)
+  approved  Bare   Permit.Bare (permit.go:4)
+  approved  Day    Permit.Day (permit.go:5)
+  REVIEW    Extra  Permit.Extra (permit.go:3)
+                     m.Extra is an interface, so its keys depend on what it holds
+  REVIEW    Bare   Permit.Bare (permit.go:4)
+                     struct{m.Day} has the method (m.Day).MarshalJSON (day.go:3)
+                     that method comes from an embedded field, and leaves out the other fields
+  REVIEW    Day    Permit.Day (permit.go:5)
+                     m.Day has the method (m.Day).MarshalJSON (day.go:3)
+                     signed off
+
+unused sign-off: m.Gone
+unused sign-off: m.Extra
+unused sign-off: struct{m.Day}
+NEEDS REVIEW: 3 keys, 0 unapproved, 0 lost fields, 2 to review by hand, 1 signed off
+""")
+
+# A stamp follows type arguments, skipped fields, aliases and methods.
+check({
+    "site/permit.go": 'package m\nimport "m/box"\n' + struct("Permit", "Box box.Box[Item]"),
+    "site/box/box.go": "package box\n" + struct("Box[T any]", "value T", "next *Box[T]"),
+    "site/box/json.go": f"package box\nfunc (Box[T]) MarshalJSON{METHOD}",
+    "site/box/spare.go": "package box\ntype Spare int\nfunc (Box[T]) Len() int { return 0 }\n",
+    "site/item.go": "package m\n" + struct("Item", 'Tags map[string][]Label `json:"-"`', "Err error"),
+    "site/label.go": "package m\ntype Label = Word\n",
+    "site/word.go": "package m\ntype Word Letters\n",
+    "site/Letters.go": "package m\ntype Letters string\n",
+    "site/word_text.go": f"package m\nfunc (*Word) MarshalText{METHOD}",
+}, "m.Permit\n  Box\n", 3, """\
+m.Permit
+  approved  Box  Permit.Box (permit.go:4)
+  REVIEW    Box  Permit.Box (permit.go:4)
+                   box.Box[m.Item] has the method (box.Box[m.Item]).MarshalJSON (box/json.go:2)
+                   covers Letters.go, box/box.go, box/json.go, item.go, label.go, word.go, word_text.go
+                   to sign off: reviewed box.Box[m.Item] = 113914c843ecc207
+
+NEEDS REVIEW: 1 key, 0 unapproved, 0 lost fields, 1 to review by hand
+""")
+
+# A review is due again when a file joins or leaves, though no other file has changed.
+joined = {**HOLDER, "site/text.go": f"package m\nfunc (Person) MarshalText{METHOD}"}
+due = audit(joined, KEYS + SIGNED)
+assert due.returncode == 3 and "covers holder.go, person.go, text.go\n" in due.stdout, due
+resigned = KEYS + offered(due)[0]
+assert audit(joined, resigned).returncode == 0
+assert audit(HOLDER, resigned).returncode == 3
+
+# Types from two packages may have one name, and signing off one leaves the other due.
+namesakes = {
+    "site/permit.go":
+        'package m\nimport (a "m/a/day"; b "m/b/day")\n' + struct("Permit", "A a.Day", "B b.Day"),
+    **{f"site/{folder}/day/day.go": f"package day\ntype Day int\nfunc (Day) MarshalJSON{METHOD}"
+       for folder in "ab"},
+}
+keys = "m.Permit\n  A\n  B\n"
+first, second = offered(audit(namesakes, keys))
+assert audit(namesakes, keys + first).stdout.endswith("1 to review by hand, 1 signed off\n")
+assert audit(namesakes, f"{keys}{first}\n{second}").returncode == 0
