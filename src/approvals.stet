@@ -27,6 +27,10 @@ pub spec fn Approval.allows(self, path: KeyPath, pin: Text) -> Bool {
 // The stamps that are listed for each type's name. Both are kept in the list's order.
 pub type SignOffs = Map<Text, Set<Text>>
 
+pub spec fn lists_stamp(sign_offs: SignOffs, name: Text, stamp: Text) -> Bool {
+  sign_offs.get(name) is some(listed) and listed.has(stamp)
+}
+
 pub data ApprovedList { approvals: List<Approval> = [], sign_offs: SignOffs = Map() }
 
 pub table Mistake | message: LogLine {
@@ -85,6 +89,22 @@ fn ApprovedList.add_line(edit self, line: Str) {
 }
 
 fn ApprovedList.add_sign_off(edit self, name: Str, stamp: Str) {
+  claim fails
+    == (name == ""
+      or stamp.size != 16
+      or any byte in stamp.bytes { not ('0' <= byte <= '9' or 'a' <= byte <= 'f') })
+
+  // A line signs off just what it says, takes nothing away, and approves no key.
+  claim identical(@approvals, old @approvals)
+  claim if succeeds {
+    every asked: Text {
+      every digits: Text {
+        lists_stamp(@sign_offs, asked, digits)
+          == (lists_stamp(old @sign_offs, asked, digits) or (asked == name and digits == stamp))
+      }
+    }
+  }
+
   if name.is_empty() { fail Mistake.bad_sign_off }
   if not stamps.is_well_formed(stamp) { fail Mistake.bad_stamp }
   @sign_offs.get_or_insert(name, Set()).add(stamp)

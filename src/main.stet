@@ -5,9 +5,11 @@ import io
 import system
 import ./approvals { Approval, ApprovedList }
 import ./audit { Audit, Verdict }
+import ./go_types { Graph }
 import ./loader { Loaded, Loader }
 import ./report
-import ./sign_offs
+import ./sign_offs { Ledger, is_signed_off }
+import ./stamps
 
 // Lists the JSON keys of a Go module's published types, and compares them with an approved list.
 data Options {
@@ -50,6 +52,13 @@ fn print(text: Str) {
   io.write_stdout(text) catch e { fail Failure { message: "the report is incomplete: {e}" } }
 }
 
+fn print_report(graph: Graph, audits: [Audit], ledger: Ledger) {
+  claim if succeeds { io.write_stdout never failed }
+
+  for audited in audits { print("{report.section(graph, audited, ledger)}\n") }
+  print(report.unused_sign_offs(ledger) + report.summary(audits, ledger))
+}
+
 fn run(options: Options) -> Verdict {
   // There's no verdict unless the list and the source were read, and the report was written.
   claim if succeeds { Loader.load returned _ and io.write_stdout never failed }
@@ -59,12 +68,18 @@ fn run(options: Options) -> Verdict {
     any read_approvals(_) returned list { audit.of_type.calls.size == list.approvals.size }
   }
 
-  claim if succeeds { sign_offs.judge returned _ }
   claim if succeeds and result is :passed {
-    every audit.of_type(_, _, _) returned audited {
+    every audit.of_type(graph, _, _) returned audited {
       (every checked in audited.keys { checked.is_approved })
-        and not any sign_offs.judge(_, _, _) returned ledger {
-          any review in audited.to_review { not ledger.clears(review) }
+        and not any read_approvals(_) returned list {
+          any review in audited.to_review {
+            not is_signed_off(
+              graph,
+              list.sign_offs,
+              review,
+              stamps.of_type(graph, review.place.type_id),
+            )
+          }
         }
     }
   }
@@ -77,7 +92,13 @@ fn run(options: Options) -> Verdict {
   }
 
   claim if succeeds and result is :needs_review {
-    any audit.of_type(_, _, _) returned audited { audited.to_review.size > 0 }
+    any audit.of_type(graph, _, _) returned audited {
+      not any read_approvals(_) returned list {
+        every review in audited.to_review {
+          is_signed_off(graph, list.sign_offs, review, stamps.of_type(graph, review.place.type_id))
+        }
+      }
+    }
   }
 
   list = read_approvals(options.approved)
@@ -86,13 +107,19 @@ fn run(options: Options) -> Verdict {
   var audits = List<Audit>()
   for at, approval in list.approvals {
     invariant audit.of_type.calls.size == at
+    invariant every audit.of_type(given, _, _) returned audited {
+      identical(given, graph) and any kept in audits { identical(kept, audited) }
+    }
+
+    invariant every kept in audits {
+      any audit.of_type(_, _, _) returned audited { identical(kept, audited) }
+    }
 
     audits.push(audit.of_type(graph, roots[at], approval))
   }
 
   ledger = sign_offs.judge(graph, audits, list.sign_offs)
-  for audited in audits { print("{report.section(graph, audited, ledger)}\n") }
-  print(report.unused_sign_offs(ledger) + report.summary(audits, ledger))
+  print_report(graph, audits, ledger)
   audit.verdict(audits, ledger)
 }
 

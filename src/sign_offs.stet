@@ -1,5 +1,5 @@
 // Works out where each review stands. That's done after the audits, so it can't change their rows.
-import ./approvals { SignOffs }
+import ./approvals { SignOffs, lists_stamp }
 import ./audit { Audit }
 import ./go_types { Graph, TypeId }
 import ./reviews { Review }
@@ -26,21 +26,90 @@ fn has_obstacle(review: Review) -> Bool {
   review.opacity is not none or review.encoders.any(encoder => encoder.called is :unknown)
 }
 
+spec fn can_be_signed_off(graph: Graph, review: Review) -> Bool {
+  go_type = graph.types.get(Int(review.place.type_id)) else return false
+  go_type.declarations.size > 0
+    and review.opacity is none
+    and every encoder in review.encoders { encoder.called is not :unknown }
+}
+
+spec fn name_of(graph: Graph, id: TypeId) -> Text {
+  go_type = graph.types.get(Int(id)) else return ""
+  go_type.name
+}
+
+// Whether the list signs off a review, if `today` is its type's stamp.
+pub spec fn is_signed_off(graph: Graph, listed: SignOffs, review: Review, today: Stamp) -> Bool {
+  can_be_signed_off(graph, review)
+    and lists_stamp(listed, name_of(graph, review.place.type_id), today.digits)
+}
+
 pub fn judge(graph: Graph, audits: [Audit], listed: SignOffs) -> Ledger {
-  var by_type = Map<TypeId, Standing>()
-  for audited in audits {
-    for review in audited.to_review {
-      id = review.place.type_id
-      if by_type.has(id) or has_obstacle(review) { continue }
-      if graph.go_type(id).is_named() { by_type[id] = standing_of(graph, id, listed) }
+  claim every audited in audits {
+    every review in audited.to_review {
+      result.clears(review)
+        == is_signed_off(graph, listed, review, stamps.of_type(graph, review.place.type_id))
     }
   }
 
-  names = Set.of(by_type.map((id, _) => graph.go_type(id).name))
-  Ledger { by_type, unused: listed.keys().filter(name => not names.has(name)) }
+  claim every name: Text {
+    result.unused.has(name)
+      == (listed.has(name) and not any audited in audits {
+        any review in audited.to_review {
+          can_be_signed_off(graph, review) and name_of(graph, review.place.type_id) == name
+        }
+      })
+  }
+
+  ids = types_to_stamp(graph, audits)
+  Ledger { by_type: standings(graph, ids, listed), unused: unused_names(graph, ids, listed) }
+}
+
+fn standings(graph: Graph, ids: Set<TypeId>, listed: SignOffs) -> Map<TypeId, Standing> {
+  claim every id: TypeId {
+    (result.get(id) is some(:signed_off))
+      == (ids.has(id) and lists_stamp(listed, name_of(graph, id), stamps.of_type(graph, id).digits))
+  }
+
+  var by_type = Map<TypeId, Standing>()
+  for id in ids { by_type[id] = standing_of(graph, id, listed) }
+  by_type
+}
+
+fn unused_names(graph: Graph, ids: Set<TypeId>, listed: SignOffs) -> List<Text> {
+  claim every name: Text {
+    result.has(name) == (listed.has(name) and not any id in ids { name_of(graph, id) == name })
+  }
+
+  var used = Set<Text>()
+  for id in ids { used.add(graph.go_type(id).name) }
+  listed.keys().filter(name => not used.has(name))
+}
+
+fn types_to_stamp(graph: Graph, audits: [Audit]) -> Set<TypeId> {
+  claim every id: TypeId {
+    result.has(id) == any audited in audits {
+      any review in audited.to_review {
+        review.place.type_id == id and can_be_signed_off(graph, review)
+      }
+    }
+  }
+
+  var ids = Set<TypeId>()
+  for audited in audits {
+    for review in audited.to_review {
+      id = review.place.type_id
+      if graph.go_type(id).is_named() and not has_obstacle(review) { ids.add(id) }
+    }
+  }
+
+  ids
 }
 
 fn standing_of(graph: Graph, id: TypeId, listed: SignOffs) -> Standing {
+  claim (result is :signed_off)
+    == lists_stamp(listed, name_of(graph, id), stamps.of_type(graph, id).digits)
+
   today = stamps.of_type(graph, id)
   signed = listed.get(graph.go_type(id).name) else return :due(today, [])
   if signed.has(today.digits) { :signed_off } else { :due(today, signed.keys()) }

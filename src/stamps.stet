@@ -3,7 +3,7 @@ import codec
 import graph as graphs
 import sha256
 import unicode
-import ./go_types { FileId, Graph, TypeId }
+import ./go_types { DeclarationId, FileId, Graph, TypeId }
 
 const digit_count = 16
 
@@ -29,10 +29,51 @@ pub fn is_well_formed(digits: Str) -> Bool {
 fn as_printed(name: Str) -> Text { unicode.format_table([[name]], []).trim_suffix("\n") }
 
 fn covered_files(graph: Graph, id: TypeId) -> Set<FileId> {
+  claim every file: FileId {
+    result.has(file) == any at in covered_declarations(graph, id) { files_of(graph, at).has(file) }
+  }
+
+  declarations = covered_declarations(graph, id)
   var files = Set<FileId>()
-  for at in graphs.reachable(graph.go_type(id).declarations, at => graph.declaration(at).names) {
+  for done, at in declarations {
+    invariant every file: FileId {
+      files.has(file) == any i in 0..done { files_of(graph, declarations[i]).has(file) }
+    }
+
     files.extend(graph.declaration(at).files)
   }
 
   files
+}
+
+fn covered_declarations(graph: Graph, id: TypeId) -> List<DeclarationId> {
+  // It has the type and its arguments, and all that they name, to any depth.
+  claim every start in graph.go_type(id).declarations { result.has(start) }
+  claim every outer in result {
+    every inner in names_in(graph, outer) { result.has(inner) }
+  }
+
+  // It has nothing else, so no review comes due for a file that it doesn't depend on.
+  claim every at, inner in result {
+    graph.go_type(id).declarations.has(inner)
+      or any earlier in 0..at { names_in(graph, result[earlier]).has(inner) }
+  }
+
+  graphs.reachable(graph.go_type(id).declarations, at => named_by(graph, at)).keys()
+}
+
+fn named_by(graph: Graph, id: DeclarationId) -> List<DeclarationId> {
+  claim result == names_in(graph, id)
+
+  graph.declaration(id).names
+}
+
+spec fn names_in(graph: Graph, id: DeclarationId) -> [DeclarationId] {
+  declaration = graph.declarations.get(Int(id)) else return []
+  declaration.names
+}
+
+spec fn files_of(graph: Graph, id: DeclarationId) -> [FileId] {
+  declaration = graph.declarations.get(Int(id)) else return []
+  declaration.files
 }
