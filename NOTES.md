@@ -1,7 +1,7 @@
 # Notes
 
 ## Open questions about the spec
-None.
+- Should a type be barred from sign-off if one of its arguments is written with a name from C? In `Box[[]Pair[C.int, Item]]`, go/types forgets Pair and Item, so a new field in Item leaves the stamp as it was. For now it can be signed off, since its details don't say that it comes from C, and that part of the argument counts as one of C's types, which have no file.
 
 ## Rules that must always hold
 1. Every key that my feed can show is listed with the field that it comes from, or lies under something that's marked for review.

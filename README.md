@@ -24,6 +24,8 @@ That prints:
                             cancels with Permit.Office.Phone (shared/shared.go:12)
       REVIEW      issued  Permit.Issued (feed/feed.go:13)
                             time.Time has the method (time.Time).MarshalJSON (time/time.go:1591)
+                            covers time/time.go, time/zoneinfo.go
+                            to sign off: reviewed time.Time = 5205bc1d17fe9b99
 
     FAILED: 3 keys, 1 unapproved, 2 lost fields, 1 to review by hand
 
@@ -36,10 +38,10 @@ One run audits one build, so give it the `--goroot`, the `--tags a,b` and the en
 | approved, UNAPPROVED | A key that can appear, which the list does or doesn't approve |
 | lost | Fields that cancel each other, so that none of them appears |
 | hidden | A field that a shallower or a tagged one outranks |
-| REVIEW | A type with an encoding method, an interface, a type from C, or one that JSON can't hold. Check its JSON by hand |
+| REVIEW | A type with an encoding method, an interface, a type from C, or one that JSON can't hold. Check its JSON by hand, and then sign it off if it can be |
 | unused | An approved key that wasn't found |
 
-It exits with 0 if all is approved, 1 if a key is unapproved, 2 if it couldn't finish the audit, and 3 if only reviews by hand remain. Any other code, as when memory runs out, means that there's no verdict.
+It exits with 0 if every key is approved and no review is due, 1 if a key is unapproved, 2 if it couldn't finish the audit, and 3 if only reviews by hand are still due. Any other code, as when memory runs out, means that there's no verdict.
 
 ## The approved list
 Name each published type by its import path, and indent its approved keys below it. To start a list, name just the type, and copy from the report the keys that you approve, each with its pin.
@@ -72,34 +74,67 @@ Name each published type by its import path, and indent its approved keys below 
 
 A pin can't see a field that keeps its chain of names while its type or meaning changes. If Permit.Record.Note starts to hold the staff's note, it's still approved.
 
+### Signing off a review
+Read the type's encoding method, and check what it writes. Then copy what follows "to sign off:" to the list, unindented:
+
+    example.gov/portal/feed.Permit
+      id = Permit.Record.ID
+      issued = Permit.Issued
+    reviewed time.Time = 5205bc1d17fe9b99
+
+The type's REVIEW rows stay, but they end with `signed off`, and no longer keep the audit from passing. The 16 digits are a *stamp* of the files that the row said it covers. When one of those changes, joins or leaves, the review is due again, and shows `signed off only for` the old stamp. Read what changed, and replace the line.
+
+- A sign-off may stand anywhere, and applies to the whole list. It approves no key, and clears no other type's review, even one inside its type.
+- Spell the type exactly as the report does, which is with its package's name and not its import path.
+- If your builds differ, give a type several lines. Any one match signs it off.
+- Only a named type's review can be signed off. One whose details say that it's an interface, can't be encoded, or comes from or depends on C can't be, and stays due.
+- A listed type with no row that could be signed off is shown as `unused sign-off: TYPE`, which doesn't change the exit code. A line with no type, no `=` or a malformed stamp is refused.
+
+A stamp covers the files of this build that declare the type, its type arguments, and every type that its declaration names, to any depth, including aliases and the types of unexported and skipped fields. It also covers the files that declare an encoding method of any of those. It's the start of the SHA-256 of a list of their hashes, ordered by name and then by hash, so you can check one:
+
+    cd "$(go env GOROOT)/src"
+    sha256sum time/time.go time/zoneinfo.go | sha256sum | cut -c -16
+
+**A stamp can't see:**
+- A method's helpers, constants or variables in other files. Keep them in the method's file.
+- What a value holds at run time, such as what's in an interface or a map inside the type.
+- Where the type is used. A sign-off covers every use, including one that's added later, so pin the keys that hold it.
+- C's declarations, or the Go types in a type argument that's written with a name from C, such as Item in `Box[[]Pair[C.int, Item]]`. The report prints that part of the name as "invalid type".
+
+Any edit to a covered file changes the stamp, even to a comment or its line endings. So upgrading Go may make the review of a `time.Time` due again.
+
 ## Limits
 - Only the types on the list are audited, so add each new feed's type to it.
 - The encoder is taken to be `encoding/json`, and not `encoding/json/v2` or a third party's. GOEXPERIMENT=jsonv2 changes its keys, and is refused. A version of Go that has that on by default isn't, so run test/against_go.py when you upgrade.
-- Nothing on the list clears a review by hand, so a feed with a `time.Time` exits with 3 at best. Choose whether that fails your build.
+- Some reviews can't be signed off, so a feed with an interface exits with 3 at best. Choose whether that fails your build.
+- Each reviewed type is stamped once, by following all that it names. 10,000 reviewed types that all lead to each other took 10 s, and twice as many take four times as long.
 - Every route to a field is a key of its own, so types that all point to each other have very many. Nine such types gave 2 million keys, and took 11 s and 5 GB. Each one more takes about ten times as much. A struct of 100,000 fields takes under a second.
 - Only the module's folder is read, so a workspace that needs another module stops the audit.
 - C isn't compiled, so a declaration that can't be checked without it stops the audit, as `var Low = Level(1)` does after `type Level C.int`.
 - Unnamed structs that are written alike may show the first one's file and line, where they're embedded by an alias or are a generic type's arguments. Their keys and chains are right.
 
 ## What's proved
-The proofs start from the types, tags and methods that the Go code found, and end at the audit that the report is printed from. They take src/encoding_rules.stet and src/routes.stet as their account of what `encoding/json` does. They cover the runs that finish.
+The proofs start from the types, tags, methods and declarations that the Go code found, and end at the audit that the report is printed from. They take src/encoding_rules.stet and src/routes.stet as their account of what `encoding/json` does. They cover the runs that finish.
 
 - **Lifting.** Every field that a struct can get through its embedded structs competes for its name, at the depth of its shortest route. Each competitor is a real field at the end of a real route, with the name that its tag or declaration gives it. A field cancels itself only if two different fields embed its struct.
 - **Names.** A field gets its name exactly when it beats every rival, by depth and then by tagging. No name goes to two fields. Those that tie for first all cancel, and no deeper field takes their place.
 - **No key is missed.** Every key that the encoder can write, through any pointers, slices, arrays and maps, is listed with its chain of fields, unless a method or an opaque type writes it, or it lies under a `**`. A `**` hides no field: the object that it names has every key that it stands for.
 - **Approvals.** A key with no pin is approved exactly when its whole path is on the list. A pinned key is approved exactly when one of its pins equals the text that's worked out for it, and otherwise is listed as unapproved with all of its pins. That this text is what the report prints is only tested. A key on the list is unused exactly when it wasn't found.
-- **The list hides nothing.** Whatever it pins or approves, the audit has the same keys, chains, lost and hidden fields, and reviews.
+- **The list hides nothing.** Whatever it pins, approves or signs off, the audit has the same keys, chains, lost and hidden fields, and reviews.
 - **Lines add up.** Once a line has been split into a key and any pin, it approves just what it says, and voids no earlier pin. It's then refused exactly when its pin is empty, or its key would be both pinned and bare.
 - **No key is made up.** Every listed key, other than a `**`, is one that the encoder can write, and its chain is a real route to its field.
 - **Lost fields.** Every field that cancels is listed as lost, however it's nested, unless it lies under a `**`. Each one that's listed really ties with the rival that's shown, and each hidden field is really outranked by its rival.
 - **Reviews.** If the encoder can reach a type that has an encoding method or is opaque, that type is marked, however deep it is. Outside a `**`, so is one that's only embedded, or is the type of a map's keys. The opaque types are interfaces, those from C and those that JSON can't hold. Nothing on the list removes a mark, or a lost field.
-- **The verdict.** It's a failure exactly when a key is unapproved, and a pass exactly when none is and nothing is marked for review. The summary begins with PASSED or FAILED in just those cases. An audit exits with 0 only if it passed, the Go code reported no error, and every write of the report succeeded. It exits with 1 if any type has an unapproved key, 3 for reviews alone and 2 if it reports that it couldn't finish.
+- **Sign-offs.** A review is signed off exactly when it's of a named type, isn't marked as opaque or as depending on C, and the list has that type's name with the stamp that's worked out for it. A listed type is unused exactly when it has no such review. Once a sign-off's line has been split, it adds just its own stamp and approves no key, and is refused exactly when its type is empty or its stamp isn't 16 lowercase hex digits.
+- **Covered files.** The files that are gathered for a stamp are exactly those of the type's own declaration, its arguments' and all that they name, to any depth. That the stamp changes with them is only tested.
+- **The verdict.** It's a failure exactly when a key is unapproved, and a pass exactly when none is and every review is signed off. The summary begins with PASSED or FAILED in just those cases. An audit exits with 0 only if it passed, the Go code reported no error, and every write of the report succeeded. It exits with 1 if any type has an unapproved key, 3 if only reviews are due and 2 if it reports that it couldn't finish.
 
 ## What's only tested
-- **All of the Go code:** choosing a build's files, refusing source that has errors, and reading types, tags, methods and positions. That includes giving each field an id of its own, on which the last sentence about lifting relies. test/builds.py compares the choice of files with the go command's on every platform, and test/imports.py compares the audited copy of a package with the one that the feed runs.
+- **All of the Go code:** choosing a build's files, refusing source that has errors, and reading types, tags, methods, positions, the names in each declaration and the files' hashes. That includes giving each field an id of its own, on which the last sentence about lifting relies. test/builds.py compares the choice of files with the go command's on every platform, and test/imports.py compares the audited copy of a package with the one that the feed runs.
 - **That the account of `encoding/json` is right.** test/against_go.py audits 1,500 random types, and compares the report with what the real encoder writes for them, five fields deep: each key with its origin and chain, each lost and hidden field, and each place to review.
-- **Reading the approved list:** splitting its lines into keys and pins, and giving each published type its own part of it.
+- **Reading the approved list:** splitting its lines into keys, pins and sign-offs, and giving each published type its own part of it.
 - **Working out the text that a pin has to equal.** test/against_go.py copies right and wrong pins from the report of its random types, and predicts every row of the next one.
-- **Printing the report,** apart from the summary's first word. That includes the methods and reasons that a review shows, and the unused approvals.
+- **Working out a stamp from its files.** test/random_stamps.py predicts the files and the stamps of over 100 random types, signs them off, and expects an edit to make just the right reviews due. test/sign_offs.py has files join and leave.
+- **Printing the report,** apart from the summary's first word. That includes the methods and reasons that a review shows, the line to sign it off, the counts, and the unused approvals and sign-offs.
 
 That Go returns one type for each name is checked on every run.
