@@ -23,6 +23,10 @@ pub data GoType {
 
   // For a named type, its own declaration and those in its type arguments. Other types have none.
   declarations: List<DeclarationId>,
+
+  // Whether it's a named type with "invalid type" in place of a part of its name. go/types forgets
+  // all of a part that mentions C, so `declarations` may lack some of the types written there.
+  has_invalid_part: Bool = false,
 }
 
 // Built-in types don't count.

@@ -94,6 +94,7 @@ func (b *graphBuilder) addTypeAs(t types.Type, isEmbedded bool) Int {
 	b.graph.Types[id].Shape = shape
 	if _, isNamed := t.(*types.Named); isNamed {
 		b.graph.Types[id].Declarations = b.addDeclarations(gosource.NamesInType(t))
+		b.graph.Types[id].HasInvalidPart = gosource.HasInvalidPart(t)
 	}
 	return id
 }

@@ -94,3 +94,16 @@ test "a map whose keys come from C isn't said to be unsupported" {
   keyed = cases.load("builds", "KeyedByC")
   expect keyed.graph.go_type(keyed.root).shape == :opaque(:from_c)
 }
+
+fn invalid_parts(name: Str) -> List<Bool> {
+  case = cases.load("stamps", name)
+  case.declared_fields().map(field => case.graph.go_type(field.type_id).has_invalid_part)
+}
+
+test "an invalid part is found wherever it is in a type's arguments" {
+  expect invalid_parts("InvalidParts") == List.filled(10, true)
+}
+
+test "neither a tag's words nor a Go name for one of C's types is an invalid part" {
+  expect invalid_parts("ValidParts") == [false, false, false]
+}

@@ -235,6 +235,26 @@ test "a review that can't be signed off stays due, even with its file's stamp" w
   })
 }
 
+test "a type with an invalid part in its name stays due, and has no lines about signing off"
+    with scenarios {
+  name = "box.Box[[]invalid type]"
+  stdout = """
+    cases/stamps.Forgotten
+      REVIEW  (whole value)  Forgotten
+                               {name} has the method ({name}).MarshalJSON (stamps/box/json.go:3)
+
+    unused sign-off: {name}
+    NEEDS REVIEW: 0 keys, 0 unapproved, 0 lost fields, 1 to review by hand
+
+    """
+  with_tool(() => {
+    // This covers just the files that go/types remembers for the other.
+    stamp = offered(run_audit("cases/stamps/box.Box[int]"))[0].last_bytes(16)
+    expect run_audit("cases/stamps.Forgotten\nreviewed {name} = {stamp}")
+      == CommandResult { exit_code: 3, stdout }
+  })
+}
+
 test "a method isn't overlooked because its type has an argument from C" with scenarios {
   with_tool(() => {
     expect run_audit("cases/builds.PromotedPastC\n Title").exit_code == 3

@@ -29,6 +29,7 @@ fn has_obstacle(review: Review) -> Bool {
 spec fn can_be_signed_off(graph: Graph, review: Review) -> Bool {
   go_type = graph.types.get(Int(review.place.type_id)) else return false
   go_type.declarations.size > 0
+    and not go_type.has_invalid_part
     and review.opacity is none
     and every encoder in review.encoders { encoder.called is not :unknown }
 }
@@ -99,7 +100,10 @@ fn types_to_stamp(graph: Graph, audits: [Audit]) -> Set<TypeId> {
   for audited in audits {
     for review in audited.to_review {
       id = review.place.type_id
-      if graph.go_type(id).is_named() and not has_obstacle(review) { ids.add(id) }
+      go_type = graph.go_type(id)
+      if go_type.is_named() and not go_type.has_invalid_part and not has_obstacle(review) {
+        ids.add(id)
+      }
     }
   }
 

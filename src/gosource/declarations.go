@@ -5,6 +5,7 @@ import (
 	"go/ast"
 	"go/token"
 	"go/types"
+	"slices"
 )
 
 // A declaration is a type's or an alias's syntax, with the scope that its names are looked up in.
@@ -82,16 +83,30 @@ func (m *Module) NamesInDeclaration(name *types.TypeName) []*types.TypeName {
 // NamesInType returns each named type and alias that's written when t is spelled out.
 func NamesInType(t types.Type) []*types.TypeName {
 	var names []*types.TypeName
-	add := func(part types.Type) { names = append(names, NamesInType(part)...) }
+	for _, part := range partsOf(t) {
+		switch part := part.(type) {
+		case *types.Named:
+			names = append(names, part.Origin().Obj())
+		case *types.Alias:
+			names = append(names, part.Origin().Obj())
+		}
+	}
+	return names
+}
+
+// HasInvalidPart says whether t is spelled with "invalid type" in place of some part. Searching its
+// name for those words would also find them in a tag, or in a field such as `invalid types.Flag`.
+func HasInvalidPart(t types.Type) bool {
+	return slices.Contains(partsOf(t), types.Type(types.Typ[types.Invalid]))
+}
+
+// partsOf returns t, and each type that's written when t is spelled out.
+func partsOf(t types.Type) []types.Type {
+	parts := []types.Type{t}
+	add := func(part types.Type) { parts = append(parts, partsOf(part)...) }
 	switch t := t.(type) {
 	case *types.Basic:
-	case *types.Named:
-		names = append(names, t.Origin().Obj())
-		for argument := range t.TypeArgs().Types() {
-			add(argument)
-		}
-	case *types.Alias:
-		names = append(names, t.Origin().Obj())
+	case interface{ TypeArgs() *types.TypeList }: // A named type or an alias.
 		for argument := range t.TypeArgs().Types() {
 			add(argument)
 		}
@@ -121,5 +136,5 @@ func NamesInType(t types.Type) []*types.TypeName {
 	default:
 		panic(fmt.Sprintf("no value has the type %s", t))
 	}
-	return names
+	return parts
 }
