@@ -1,4 +1,4 @@
-// Reads the approved list. It names each published type, with its approved keys indented below:
+// Reads an approved list. It names each published type, with its approved keys indented below:
 //
 //     example.gov/portal/feed.Permit
 //       id
@@ -56,15 +56,11 @@ pub Error is Shown {
 }
 
 pub fn parse(text: Str) -> ApprovedList {
-  // A list that was emptied by mistake can't pass as a clean audit.
-  claim if succeeds { result.approvals.size > 0 }
-
   var list = ApprovedList {}
   for index, line in text.trim_prefix("\u{feff}").lines() {
     list.add_line(line) catch mistake { fail Error.at_line(index + 1, mistake) }
   }
 
-  if list.approvals.is_empty() { fail Error.no_types }
   list
 }
 

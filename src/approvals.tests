@@ -13,7 +13,7 @@ test "a list may be saved on Windows" {
   expect parse("\u{feff}a.B\r\n  id\r\n") == parse("a.B\n  id")
 }
 
-expect parse(each("", "# a.B\n")) fails Error.no_types
+expect parse(each("", "# a.B\n")) == ApprovedList {}
 expect parse("\n  id\na.B") fails Error.at_line(2, :key_before_type)
 expect parse("a.B\n  id\na.B") fails Error.at_line(3, :repeated_type)
 expect parse("a.B\n  id, name") fails Error.at_line(2, :bad_key)
@@ -90,6 +90,6 @@ test "a sign-off needs a type, an = and a whole stamp" {
   expect parse("a.B\nreviewed m.T = {wrong}") fails Error.at_line(2, :bad_stamp)
 }
 
-expect parse("reviewed m.T = {stamp}") fails Error.no_types
+expect sign_offs("reviewed m.T = {stamp}") == [("m.T", [stamp])]
 expect parse("reviewed m.T = {stamp}\n  id\na.B") fails Error.at_line(2, :key_before_type)
 expect parse("a.B\n  reviewed m.T = {stamp}") fails Error.at_line(2, :bad_key)

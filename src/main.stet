@@ -1,4 +1,4 @@
-// fieldaudit MODULE APPROVED --goroot DIR [--tags LIST]
+// fieldaudit MODULE APPROVED --goroot DIR [--tags LIST] [--also FILE]
 import cli
 import grants
 import io
@@ -6,21 +6,27 @@ import system
 import ./approvals { Approval, ApprovedList }
 import ./audit { Audit, Verdict }
 import ./go_types { Graph }
+import ./lists
 import ./loader { Loaded, Loader }
 import ./report
 import ./sign_offs { Ledger, is_signed_off }
 import ./stamps
 
-// Lists the JSON keys of a Go module's published types, and compares them with an approved list.
+// Lists the JSON keys of a Go module's published types, and compares them with approved lists.
 data Options {
   module_folder: cli.File,  // the folder that has go.mod
   approved: cli.File,       // a file of published types, each with its approved keys indented below
   goroot: cli.File,         // where Go is installed, as `go env GOROOT` prints it
   tags: List<Text>,         // the build tags that the feed is built with, separated by commas
+  also: List<cli.File>,     // another approved list, which may be repeated
 }
 
 Options is cli.Cli {
-  module_folder as "MODULE", approved as "APPROVED", goroot as "--goroot DIR", tags as "--tags LIST"
+  module_folder as "MODULE"
+  approved as "APPROVED"
+  goroot as "--goroot DIR"
+  tags as "--tags LIST"
+  also as "--also FILE"
 }
 
 table exit_code(verdict: Verdict) -> u8 {
@@ -32,9 +38,14 @@ table exit_code(verdict: Verdict) -> u8 {
 // The audit couldn't be finished, and the program exits with 2.
 type Failure { message: Text }
 
-fn read_approvals(file: cli.File) -> ApprovedList {
+fn read_list(file: cli.File) -> ApprovedList {
   text = io.read_text(file.path()) catch e { fail Failure { message: "{e.unquoted()}" } }
   approvals.parse(text) catch e { fail Failure { message: "{file.text()}: {e}" } }
+}
+
+fn read_approvals(options: Options) -> ApprovedList {
+  given = [read_list(options.approved)] + options.also.map(file => read_list(file))
+  lists.combine(given) catch e { fail Failure { message: "{options.approved.text()}: {e}" } }
 }
 
 fn load_types(options: Options, approved: [Approval]) -> Loaded {
@@ -60,10 +71,10 @@ fn print_report(graph: Graph, audits: [Audit], ledger: Ledger) {
 }
 
 fn run(options: Options) -> Verdict {
-  // There's no verdict unless the list and the source were read, and the report was written.
+  // There's no verdict unless the lists and the source were read, and the report was written.
   claim if succeeds { Loader.load returned _ and io.write_stdout never failed }
 
-  // There's an audit for each type on the list, and any one of them can keep the run from passing.
+  // There's an audit for each type on the lists, and any one of them can keep the run from passing.
   claim if succeeds {
     any read_approvals(_) returned list { audit.of_type.calls.size == list.approvals.size }
   }
@@ -101,7 +112,7 @@ fn run(options: Options) -> Verdict {
     }
   }
 
-  list = read_approvals(options.approved)
+  list = read_approvals(options)
   Loaded { graph, roots } = load_types(options, list.approvals)
 
   var audits = List<Audit>()
