@@ -35,3 +35,12 @@ fn add_keys(edit keys: Map<KeyPath, Scope>, more: Map<KeyPath, Scope>) {
     }
   }
 }
+
+// Go's loader names and stamps a type as it's first found, and Box[Label] and Box[Word] may be one
+// type. So the lists are loaded in an order that doesn't depend on the one they're given in. The
+// largest goes first, so that a small extra list doesn't make the common one's reviews due.
+pub fn load_order(lists: [ApprovedList]) -> Set<TypeName> {
+  var names = lists.map(list => list.approvals.map(approval => approval.type_name))
+  names.sort_by(listed => (-listed.size, listed[..]))
+  Set.of(names.join([]))
+}

@@ -50,3 +50,13 @@ test "a bare key in one list doesn't void a pin in another" {
 
 expect combined([each("", "# a.B\n", "reviewed m.T = {stamp}")]) fails approvals.Error.no_types
 expect combined(["reviewed m.T = {stamp}", "", "# a.B\n"]) fails approvals.Error.no_types
+
+fn loaded(texts: [Str]) -> Text {
+  load_order(texts.map(text => approvals.parse(text))).map(type_name => type_name.name).join("")
+}
+
+test "the largest list is loaded first, and ties go by their types, however they're given" {
+  var texts: List<Str> = ["a.Z\na.Y\na.X", "a.C\na.E", "a.C\na.D", "a.X", ""]
+  for at in 1..texts.size { texts.swap(at, each(0..=at)) }
+  expect loaded(texts) == "ZYXCDE"
+}

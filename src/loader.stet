@@ -6,6 +6,8 @@ import ./go_types { Graph, TypeId }
 // `name` may have type arguments, as in Page[Permit].
 pub data TypeName { import_path: Text, name: Text }
 
+pub TypeName is Ordered
+
 // `roots` has the id of each type that was asked for, in order.
 pub data Loaded { graph: Graph, roots: List<TypeId> }
 

@@ -3,11 +3,11 @@ import cli
 import grants
 import io
 import system
-import ./approvals { Approval, ApprovedList }
+import ./approvals { ApprovedList }
 import ./audit { Audit, Verdict }
 import ./go_types { Graph }
 import ./lists
-import ./loader { Loaded, Loader }
+import ./loader { Loaded, Loader, TypeName }
 import ./report
 import ./sign_offs { Ledger, is_signed_off }
 import ./stamps
@@ -43,17 +43,12 @@ fn read_list(file: cli.File) -> ApprovedList {
   approvals.parse(text) catch e { fail Failure { message: "{file.text()}: {e}" } }
 }
 
-fn read_approvals(options: Options) -> ApprovedList {
-  given = [read_list(options.approved)] + options.also.map(file => read_list(file))
-  lists.combine(given) catch e { fail Failure { message: "{options.approved.text()}: {e}" } }
-}
-
-fn load_types(options: Options, approved: [Approval]) -> Loaded {
+fn load_types(options: Options, names: [TypeName]) -> Loaded {
   Loader.load(
     grants.readable(options.module_folder.path()),
     grants.readable(options.goroot.path()),
     options.tags,
-    approved.map(approval => approval.type_name),
+    names,
   ) catch e {
     fail Failure { message: "{options.module_folder.text()}: {e.message}" }
   }
@@ -76,13 +71,13 @@ fn run(options: Options) -> Verdict {
 
   // There's an audit for each type on the lists, and any one of them can keep the run from passing.
   claim if succeeds {
-    any read_approvals(_) returned list { audit.of_type.calls.size == list.approvals.size }
+    any lists.combine(_) returned list { audit.of_type.calls.size == list.approvals.size }
   }
 
   claim if succeeds and result is :passed {
     every audit.of_type(graph, _, _) returned audited {
       (every checked in audited.keys { checked.is_approved })
-        and not any read_approvals(_) returned list {
+        and not any lists.combine(_) returned list {
           any review in audited.to_review {
             not is_signed_off(
               graph,
@@ -104,7 +99,7 @@ fn run(options: Options) -> Verdict {
 
   claim if succeeds and result is :needs_review {
     any audit.of_type(graph, _, _) returned audited {
-      not any read_approvals(_) returned list {
+      not any lists.combine(_) returned list {
         every review in audited.to_review {
           is_signed_off(graph, list.sign_offs, review, stamps.of_type(graph, review.place.type_id))
         }
@@ -112,21 +107,24 @@ fn run(options: Options) -> Verdict {
     }
   }
 
-  list = read_approvals(options)
-  Loaded { graph, roots } = load_types(options, list.approvals)
+  given = [read_list(options.approved)] + options.also.map(file => read_list(file))
+  list = lists.combine(given) catch e { fail Failure { message: "{options.approved.text()}: {e}" } }
+  names = lists.load_order(given)
+  Loaded { graph, roots } = load_types(options, names.keys())
 
   var audits = List<Audit>()
   for at, approval in list.approvals {
     invariant audit.of_type.calls.size == at
-    invariant every audit.of_type(given, _, _) returned audited {
-      identical(given, graph) and any kept in audits { identical(kept, audited) }
+    invariant every audit.of_type(passed, _, _) returned audited {
+      identical(passed, graph) and any kept in audits { identical(kept, audited) }
     }
 
     invariant every kept in audits {
       any audit.of_type(_, _, _) returned audited { identical(kept, audited) }
     }
 
-    audits.push(audit.of_type(graph, roots[at], approval))
+    position = names.position(approval.type_name) else panic("every listed type is loaded")
+    audits.push(audit.of_type(graph, roots[position], approval))
   }
 
   ledger = sign_offs.judge(graph, audits, list.sign_offs)

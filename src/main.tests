@@ -304,6 +304,31 @@ test "a bare key in another list doesn't let a leak past a pin" with scenarios {
   })
 }
 
+// These hold one type, which takes its name and its stamp from whichever is loaded first.
+const by_alias = "cases/spellings.ByAlias\n Box"
+const by_name = "cases/spellings/other.ByName\n Box"
+
+test "the lists' order doesn't decide which spelling signs off a type" with scenarios {
+  with_tool(() => {
+    for (alone, exit_code) in [(by_alias, 0), (by_name, 3)] {
+      signed = offered(run_audit(alone))[0]
+      expect run_audit_of([by_alias, by_name, signed]).exit_code == exit_code
+      expect run_audit_of([by_name, by_alias, signed]).exit_code == exit_code
+    }
+  })
+}
+
+test "a list's own order still decides a type's spelling, even beside a smaller list"
+    with scenarios {
+  with_tool(() => {
+    for (first, second) in [(by_alias, by_name), (by_name, by_alias)] {
+      list = "{first}\n{second}\n{offered(run_audit(first))[0]}"
+      expect run_audit(list).exit_code == 0
+      expect run_audit_of([second, list]).exit_code == 0
+    }
+  })
+}
+
 test "each list starts afresh, and a mistake is named by its file" with scenarios {
   with_tool(() => {
     expect run_audit_of([permit_keys, "", "# More\n phone"])
