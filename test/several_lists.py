@@ -1,0 +1,165 @@
+#!/usr/bin/env python3
+"""Runs a small module through the built program with several lists, and compares whole reports."""
+import os, pathlib, subprocess, tempfile
+
+METHOD = "MarshalJSON() ([]byte, error) { return nil, nil }\n"
+
+
+def struct(name, *fields):
+    return f"type {name} struct {{\n" + "".join(f"\t{field}\n" for field in fields) + "}\n"
+
+
+SITE = {
+    "permit.go": "package m\n"
+        + struct("Permit", 'ID int `json:"id"`', 'Note string `json:"note"`', 'Day Day `json:"day"`'),
+    "notice.go": "package m\n" + struct("Notice", 'ID int `json:"id"`', 'Text string `json:"text"`'),
+    "day.go": f"package m\ntype Day int\nfunc (Day) {METHOD}",
+    "roster.go": "//go:build staff\n\npackage m\n" + struct("Roster", 'ID int `json:"id"`'),
+}
+PERMIT = "m.Permit\n  id = Permit.ID\n  note = Permit.Note\n  day = Permit.Day\n"
+SIGNED = "reviewed m.Day = 914e30aa8ef9fb38\n"
+
+
+def audit(approved, also, options=(), site=SITE):
+    """`also` has each extra list's text by its file's name, or None if the file is missing."""
+    files = {"site/go.mod": "module m\n\ngo 1.24\n", "goroot/VERSION": "go1.24.0\n"}
+    files |= {f"site/{name}": text for name, text in site.items()} | {"approved.txt": approved} | also
+    with tempfile.TemporaryDirectory() as folder:
+        for name, text in files.items():
+            if text is not None:
+                path = pathlib.Path(folder, name)
+                path.parent.mkdir(parents=True, exist_ok=True)
+                path.write_text(text)
+        command = [os.environ["PROGRAM"], "site", "approved.txt", "--goroot", "goroot", *options]
+        command += [word for name in also for word in ["--also", name]]
+        return subprocess.run(command, cwd=folder, capture_output=True, encoding="utf-8")
+
+
+def check(result, exit_code, report):
+    assert result.stdout == report, f"expected\n{report}\nand found\n{result.stdout}{result.stderr}"
+    assert result.returncode == exit_code, f"exited with {result.returncode} after\n{report}"
+
+
+def check_refused(result, message):
+    assert (result.returncode, result.stdout) == (2, "") and message in result.stderr, result
+
+
+# Keys and sign-offs add up, and a list may name no type.
+check(audit("m.Permit\n  id\n  day = Permit.Day\n", {
+    "extra.txt": "m.Permit\n  note = Permit.Note\n  id", "common/signed.txt": SIGNED, "empty.txt": "",
+}), 0, """\
+m.Permit
+  approved  id    Permit.ID (permit.go:3)
+  approved  note  Permit.Note (permit.go:4)
+  approved  day   Permit.Day (permit.go:5)
+  REVIEW    day   Permit.Day (permit.go:5)
+                    m.Day has the method (m.Day).MarshalJSON (day.go:3)
+                    signed off
+
+PASSED: 3 keys, 0 unapproved, 0 lost fields, 0 to review by hand, 1 signed off
+""")
+
+# Each type gets one section, where it's first named, and keeps its own keys.
+check(audit(f"m.Notice\n  id = Notice.ID\n{SIGNED}", {
+    "staff.txt": "m.Roster\nm.Notice\n  text = Notice.Text\n", "permits.txt": PERMIT,
+}, ["--tags", "staff"]), 1, """\
+m.Notice
+  approved  id    Notice.ID (notice.go:3)
+  approved  text  Notice.Text (notice.go:4)
+
+m.Roster
+  UNAPPROVED  id  Roster.ID (roster.go:5)
+
+m.Permit
+  approved  id    Permit.ID (permit.go:3)
+  approved  note  Permit.Note (permit.go:4)
+  approved  day   Permit.Day (permit.go:5)
+  REVIEW    day   Permit.Day (permit.go:5)
+                    m.Day has the method (m.Day).MarshalJSON (day.go:3)
+                    signed off
+
+FAILED: 6 keys, 1 unapproved, 0 lost fields, 0 to review by hand, 1 signed off
+""")
+
+# Pins and unused keys follow the lists' order, and are printed once.
+check(audit(
+    f"m.Permit\n  id = Permit.Record.ID\n  note = Permit.Remark\n  phone\n  day = Permit.Day\n{SIGNED}",
+    {"extra.txt": """\
+m.Permit
+  fax
+  phone
+  note = Permit.Public.Note
+  note = Permit.Remark
+  id = Permit.ID
+  day = Permit.Issued
+"""}), 1, """\
+m.Permit
+  approved    id     Permit.ID (permit.go:3)
+  UNAPPROVED  note   Permit.Note (permit.go:4)
+                       approved only for Permit.Remark
+                       approved only for Permit.Public.Note
+  approved    day    Permit.Day (permit.go:5)
+  REVIEW      day    Permit.Day (permit.go:5)
+                       m.Day has the method (m.Day).MarshalJSON (day.go:3)
+                       signed off
+  unused      phone  approved, but no field was found for it
+  unused      fax    approved, but no field was found for it
+
+FAILED: 3 keys, 1 unapproved, 0 lost fields, 0 to review by hand, 1 signed off
+""")
+
+# So do old stamps and unused sign-offs.
+check(audit(
+    "reviewed m.Day = 2222222222222222\nreviewed m.Week = 0000000000000000\n",
+    {"extra.txt": PERMIT + """\
+reviewed m.Hour = 0000000000000000
+reviewed m.Day = 1111111111111111
+reviewed m.Day = 2222222222222222
+reviewed m.Week = 1111111111111111
+"""}), 3, """\
+m.Permit
+  approved  id    Permit.ID (permit.go:3)
+  approved  note  Permit.Note (permit.go:4)
+  approved  day   Permit.Day (permit.go:5)
+  REVIEW    day   Permit.Day (permit.go:5)
+                    m.Day has the method (m.Day).MarshalJSON (day.go:3)
+                    covers day.go
+                    signed off only for 2222222222222222
+                    signed off only for 1111111111111111
+                    to sign off: reviewed m.Day = 914e30aa8ef9fb38
+
+unused sign-off: m.Week
+unused sign-off: m.Hour
+NEEDS REVIEW: 3 keys, 0 unapproved, 0 lost fields, 1 to review by hand
+""")
+
+check_refused(audit(SIGNED + PERMIT, {"extra.txt": "# More keys\n  phone\n"}), "extra.txt: line 2")
+check_refused(audit(SIGNED + PERMIT, {"missing.txt": None}), "missing.txt")
+check_refused(audit(SIGNED, {"extra.txt": "# Nothing yet\n"}), "names no type")
+
+# No list can sign off a type with an invalid part, even with the stamp that it used to have.
+check(audit("""\
+m.Permit
+  Pairs
+  Item
+reviewed m.Box[[]invalid type] = 12132f253887edf8
+reviewed m.Box[m.Item] = 24282562a4dddfb5
+""", {}, site={
+    "permit.go": 'package m\nimport "C"\n'
+        + struct("Permit", "Pairs Box[[]Pair[C.int, Item]]", "Item Box[Item]"),
+    "box.go": f"package m\ntype Box[T any] struct{{ value T }}\nfunc (Box[T]) {METHOD}"
+        + struct("Pair[A, B any]", "A A", "B B"),
+    "item.go": "package m\ntype Item struct{ Name string }\n",
+}), 3, """\
+m.Permit
+  approved  Pairs  Permit.Pairs (permit.go:4)
+  approved  Item   Permit.Item (permit.go:5)
+  REVIEW    Pairs  Permit.Pairs (permit.go:4)
+                     m.Box[[]invalid type] has the method (m.Box[[]invalid type]).MarshalJSON (box.go:3)
+  REVIEW    Item   Permit.Item (permit.go:5)
+                     m.Box[m.Item] has the method (m.Box[m.Item]).MarshalJSON (box.go:3)
+                     signed off
+
+unused sign-off: m.Box[[]invalid type]
+NEEDS REVIEW: 2 keys, 0 unapproved, 0 lost fields, 1 to review by hand, 1 signed off
+""")
