@@ -18,7 +18,7 @@ data Options {
   approved: cli.File,       // a file of published types, each with its approved keys indented below
   goroot: cli.File,         // where Go is installed, as `go env GOROOT` prints it
   tags: List<Text>,         // the build tags that the feed is built with, separated by commas
-  also: List<cli.File>,     // another approved list, which may be repeated
+  also: List<cli.File>,     // another approved list, which is read after those before it
 }
 
 Options is cli.Cli {
