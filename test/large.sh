@@ -27,3 +27,10 @@ for list in approved pinned; do
   test "$(grep -c '^  UNAPPROVED  Note ' report)" = 2000
   test "$(tail -n 1 report)" = 'FAILED: 102,000 keys, 2,000 unapproved, 0 lost fields, 0 to review by hand'
 done
+
+# The same lines give the same report when they're dealt out to 50 lists, which each name every type.
+awk '/^large/ { for (i = 0; i < 50; i++) print > ("part" i); next } { print > ("part" substr($1, 2)) }' pinned
+code=0
+"$PROGRAM" . part0 --goroot "$(go env GOROOT)" $(seq -f '--also=part%g' 49) > parts || code=$?
+test "$code" = 1
+cmp report parts
