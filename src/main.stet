@@ -68,10 +68,21 @@ fn print_report(graph: Graph, audits: [Audit], ledger: Ledger) {
 fn run(options: Options) -> Verdict {
   // There's no verdict unless the lists and the source were read, and the report was written.
   claim if succeeds { Loader.load returned _ and io.write_stdout never failed }
+  claim if succeeds { io.read_text never failed and approvals.parse never failed }
+  claim if succeeds {
+    any lists.combine(given) returned _ { given.size == 1 + options.also.size }
+  }
 
   // There's an audit for each type on the lists, and any one of them can keep the run from passing.
   claim if succeeds {
     any lists.combine(_) returned list { audit.of_type.calls.size == list.approvals.size }
+  }
+
+  // Each type is judged by its own approvals, though the types are loaded in another order.
+  claim before audit.of_type(_, root, approval) {
+    any load_types(_, names) returned loaded {
+      any at, name in names { name == approval.type_name and loaded.roots.get(at) == root }
+    }
   }
 
   claim if succeeds and result is :passed {
