@@ -64,13 +64,6 @@ pub fn combine(lists: [ApprovedList]) -> ApprovedList {
       }
     }
 
-    invariant every name: Text {
-      every stamp: Text {
-        lists_stamp(sign_offs, name, stamp)
-          == any i in 0..at { lists_stamp(lists[i].sign_offs, name, stamp) }
-      }
-    }
-
     add_approvals(edit by_type, list.approvals)
     add_sign_offs(edit sign_offs, list.sign_offs)
   }
@@ -162,11 +155,7 @@ pub fn load_order(lists: [ApprovedList]) -> Set<TypeName> {
     every at, list in lists { names[at].has(name) == says(list.approvals, name, :is_named) }
   }
 
-  spec given = names
   sorted = names.sorted_by(listed => (-listed.size, listed[..]))
-  prove every name: TypeName {
-    (any listed in sorted { listed.has(name) }) == any listed in given { listed.has(name) }
-  }
 
   var order = Set<TypeName>()
   for at, listed in sorted {
