@@ -26,16 +26,17 @@ spec fn has_gathered(by_type: Map<TypeName, Keys>, name: TypeName, fact: Fact) -
 }
 
 // Types, keys, pins and stamps are each kept once, in the order that they first come.
-pub fn combine(lists: [ApprovedList]) -> ApprovedList {
+pub fn combine(take lists: List<ApprovedList>) -> ApprovedList {
   // Lists that were emptied by mistake can't pass as a clean audit.
   claim if succeeds { result.approvals.size > 0 }
-  claim fails == every list in lists { list.approvals.size == 0 }
+  claim fails == every list in old lists { list.approvals.size == 0 }
 
   // It says just what some list says, whatever their order. So no list voids another's pin.
   claim if succeeds {
     every name: TypeName {
       every fact: Fact {
-        says(result.approvals, name, fact) == any list in lists { says(list.approvals, name, fact) }
+        says(result.approvals, name, fact)
+          == any list in old lists { says(list.approvals, name, fact) }
       }
     }
   }
@@ -44,7 +45,7 @@ pub fn combine(lists: [ApprovedList]) -> ApprovedList {
     every name: Text {
       every stamp: Text {
         lists_stamp(result.sign_offs, name, stamp)
-          == any list in lists { lists_stamp(list.sign_offs, name, stamp) }
+          == any list in old lists { lists_stamp(list.sign_offs, name, stamp) }
       }
     }
   }
@@ -57,42 +58,46 @@ pub fn combine(lists: [ApprovedList]) -> ApprovedList {
   }
 
   var by_type = Map<TypeName, Keys>(), sign_offs = SignOffs()
-  for at, list in lists {
-    invariant every name: TypeName {
-      every fact: Fact {
-        has_gathered(by_type, name, fact) == any i in 0..at { says(lists[i].approvals, name, fact) }
-      }
-    }
-
-    add_approvals(edit by_type, list.approvals)
-    add_sign_offs(edit sign_offs, list.sign_offs)
-  }
-
-  if by_type.is_empty() { fail approvals.Error.no_types }
-  ApprovedList {
-    approvals: by_type.map((type_name, keys) => Approval { type_name, keys }),
-    sign_offs,
-  }
-}
-
-fn add_approvals(edit by_type: Map<TypeName, Keys>, more: [Approval]) {
-  claim by_type.is_empty() == ((old by_type).is_empty() and more.size == 0)
-  claim every name: TypeName {
-    every fact: Fact {
-      has_gathered(by_type, name, fact)
-        == (has_gathered(old by_type, name, fact) or says(more, name, fact))
-    }
-  }
-
-  for at, approval in more {
+  for at, list in take lists {
     invariant every name: TypeName {
       every fact: Fact {
         has_gathered(by_type, name, fact)
-          == (has_gathered(old by_type, name, fact) or says(more[..at], name, fact))
+          == any i in 0..at { says((old lists)[i].approvals, name, fact) }
       }
     }
 
-    add_keys(edit by_type.get_or_insert(approval.type_name, Map()), approval.keys)
+    add_sign_offs(edit sign_offs, list.sign_offs)
+    add_approvals(edit by_type, list.approvals)
+  }
+
+  if by_type.is_empty() { fail approvals.Error.no_types }
+  var combined = List<Approval>()
+  for (type_name, keys) in take by_type.into_list() { combined.push(Approval { type_name, keys }) }
+  ApprovedList { approvals: combined, sign_offs }
+}
+
+fn add_approvals(edit by_type: Map<TypeName, Keys>, take more: List<Approval>) {
+  claim by_type.is_empty() == ((old by_type).is_empty() and (old more).size == 0)
+  claim every name: TypeName {
+    every fact: Fact {
+      has_gathered(by_type, name, fact)
+        == (has_gathered(old by_type, name, fact) or says(old more, name, fact))
+    }
+  }
+
+  for at, approval in take more {
+    invariant every name: TypeName {
+      every fact: Fact {
+        has_gathered(by_type, name, fact)
+          == (has_gathered(old by_type, name, fact) or says((old more)[..at], name, fact))
+      }
+    }
+
+    if edit by_type.get(approval.type_name) is some(keys) {
+      add_keys(edit keys, approval.keys)
+    } else {
+      by_type[approval.type_name] = approval.keys
+    }
   }
 }
 

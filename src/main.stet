@@ -119,8 +119,8 @@ fn run(options: Options) -> Verdict {
   }
 
   given = [read_list(options.approved)] + options.also.map(file => read_list(file))
-  list = lists.combine(given) catch e { fail Failure { message: "{options.approved.text()}: {e}" } }
   names = lists.load_order(given)
+  list = lists.combine(given) catch e { fail Failure { message: "{options.approved.text()}: {e}" } }
   Loaded { graph, roots } = load_types(options, names.keys())
 
   var audits = List<Audit>()
