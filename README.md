@@ -1,6 +1,6 @@
 # fieldaudit
 
-Lists the keys that Go's `encoding/json` can really publish for a type, with the field that each comes from, and compares them with an approved list. It catches the internal note that reaches a public feed because somebody added a field to a shared struct.
+Lists the keys that Go's `encoding/json` can really publish for a type, with the field that each comes from, and compares them with one or more approved lists. It catches the internal note that reaches a public feed because somebody added a field to a shared struct.
 
 It's written in Stet, and calls Go's go/parser and go/types in a sandbox that can only read. The audited code is never run.
 
@@ -35,7 +35,7 @@ One run audits one build, so give it the `--goroot`, the `--tags a,b` and the en
 
 | Status | Meaning |
 |-|-|
-| approved, UNAPPROVED | A key that can appear, which the list does or doesn't approve |
+| approved, UNAPPROVED | A key that can appear, which the lists do or don't approve |
 | lost | Fields that cancel each other, so that none of them appears |
 | hidden | A field that a shallower or a tagged one outranks |
 | REVIEW | A type with an encoding method, an interface, a type from C, or one that JSON can't hold. Check its JSON by hand, and then sign it off if it can be |
@@ -70,7 +70,7 @@ Name each published type by its import path, and indent its approved keys below 
 - A pin is the key's origin as the report prints it, without the file and line. For a `**`, it's what the report prints after "repeats the keys of". It's the rest of the line, trimmed, and is compared exactly.
 - If your builds differ, pin a key on several lines. Any one match approves it. If none matches, the key is UNAPPROVED, with a line `approved only for PIN` for each.
 - A pin belongs to one published type and one key, so the keys inside it need their own.
-- An empty pin is refused, and so is a key that's both pinned and bare under one type.
+- An empty pin is refused, and so is a key that's both pinned and bare under one type in one file.
 
 A pin can't see a field that keeps its chain of names while its type or meaning changes. If Permit.Record.Note starts to hold the staff's note, it's still approved.
 
@@ -84,10 +84,11 @@ Read the type's encoding method, and check what it writes. Then copy what follow
 
 The type's REVIEW rows stay, but they end with `signed off`, and no longer keep the audit from passing. The 16 digits are a *stamp* of the files that the row said it covers. When one of those changes, joins or leaves, the review is due again, and shows `signed off only for` the old stamp. Read what changed, and replace the line.
 
-- A sign-off may stand anywhere, and applies to the whole list. It approves no key, and clears no other type's review, even one inside its type.
+- A sign-off may stand anywhere, and applies to every list. It approves no key, and clears no other type's review, even one inside its type.
 - Spell the type exactly as the report does, which is with its package's name and not its import path.
 - If your builds differ, give a type several lines. Any one match signs it off.
 - Only a named type's review can be signed off. One whose details say that it's an interface, can't be encoded, or comes from or depends on C can't be, and stays due.
+- Nor can a type whose name is printed with "invalid type" in place of some part, as `Box[[]Pair[C.int, Item]]` is. Its review has no lines about covered files or signing off.
 - A listed type with no row that could be signed off is shown as `unused sign-off: TYPE`, which doesn't change the exit code. A line with no type, no `=` or a malformed stamp is refused.
 
 A stamp covers the files of this build that declare the type, its type arguments, and every type that its declaration names, to any depth, including aliases and the types of unexported and skipped fields. It also covers the files that declare an encoding method of any of those. It's the start of the SHA-256 of a list of their hashes, ordered by name and then by hash, so you can check one:
@@ -99,12 +100,27 @@ A stamp covers the files of this build that declare the type, its type arguments
 - A method's helpers, constants or variables in other files. Keep them in the method's file.
 - What a value holds at run time, such as what's in an interface or a map inside the type.
 - Where the type is used. A sign-off covers every use, including one that's added later, so pin the keys that hold it.
-- C's declarations, or the Go types in a type argument that's written with a name from C, such as Item in `Box[[]Pair[C.int, Item]]`. The report prints that part of the name as "invalid type".
+- C's declarations.
+- Item in `Box[[]Pair[C.int, Item]]`, if `Box[[]Count]` is found first and Count is an alias of a type from C. go/types takes them for one type, which is printed as `Box[[]Count]` and can be signed off.
 
 Any edit to a covered file changes the stamp, even to a comment or its line endings. So upgrading Go may make the review of a `time.Time` due again.
 
+### Several lists
+`--also FILE` adds another list, and may be repeated. So modules can share their sign-offs, and a build with one more feed needs only a small list of its own:
+
+    tmp/main . approved.txt --goroot "$(go env GOROOT)" --tags staff \
+      --also ../common/signed.txt --also staff.txt
+
+- Each file is written as above, and starts afresh. A mistake in one, or one that can't be read, stops the audit with exit 2. A file may be empty or have only sign-offs, so long as one of them names a type.
+- Every type that any list names gets one section. Spell it alike in each list, since two spellings get a section each.
+- A key is approved if any list approves it for that type, but **a bare key doesn't void another list's pin.** Once any list pins a key, one of the lists' pins has to match.
+- The report follows the lists' order, with the usual one first, and prints what they repeat once. An unused key or sign-off is reported whichever list has it, even a shared one.
+- The lists' order never changes a row's status or the exit code.
+
+Types that differ only by aliases, such as `Box[Label]` and `Box[Word]`, are one type, with the name and the stamp of the first that's found. That search starts with the list that names the most types. If adding a list changes the spelling, the review is due until you sign off that one too.
+
 ## Limits
-- Only the types on the list are audited, so add each new feed's type to it.
+- Only the types on the lists are audited, so add each new feed's type to one.
 - The encoder is taken to be `encoding/json`, and not `encoding/json/v2` or a third party's. GOEXPERIMENT=jsonv2 changes its keys, and is refused. A version of Go that has that on by default isn't, so run test/against_go.py when you upgrade.
 - Some reviews can't be signed off, so a feed with an interface exits with 3 at best. Choose whether that fails your build.
 - Each reviewed type is stamped once, by following all that it names. 10,000 reviewed types that all lead to each other took 10 s, and twice as many take four times as long.
@@ -122,17 +138,19 @@ The proofs start from the types, tags, methods and declarations that the Go code
 - **Approvals.** A key with no pin is approved exactly when its whole path is on the list. A pinned key is approved exactly when one of its pins equals the text that's worked out for it, and otherwise is listed as unapproved with all of its pins. That this text is what the report prints is only tested. A key on the list is unused exactly when it wasn't found.
 - **The list hides nothing.** Whatever it pins, approves or signs off, the audit has the same keys, chains, lost and hidden fields, and reviews.
 - **Lines add up.** Once a line has been split into a key and any pin, it approves just what it says, and voids no earlier pin. It's then refused exactly when its pin is empty, or its key would be both pinned and bare.
+- **Lists add up.** Whatever their order, the combined list has just the types, keys, pins and stamps that some list has, and has each type once. A key is pinned there exactly when some list pins it. Combining is refused exactly when no list names a type. Elsewhere in this section, "the list" is the combined one.
 - **No key is made up.** Every listed key, other than a `**`, is one that the encoder can write, and its chain is a real route to its field.
 - **Lost fields.** Every field that cancels is listed as lost, however it's nested, unless it lies under a `**`. Each one that's listed really ties with the rival that's shown, and each hidden field is really outranked by its rival.
 - **Reviews.** If the encoder can reach a type that has an encoding method or is opaque, that type is marked, however deep it is. Outside a `**`, so is one that's only embedded, or is the type of a map's keys. The opaque types are interfaces, those from C and those that JSON can't hold. Nothing on the list removes a mark, or a lost field.
-- **Sign-offs.** A review is signed off exactly when it's of a named type, isn't marked as opaque or as depending on C, and the list has that type's name with the stamp that's worked out for it. A listed type is unused exactly when it has no such review. Once a sign-off's line has been split, it adds just its own stamp and approves no key, and is refused exactly when its type is empty or its stamp isn't 16 lowercase hex digits.
+- **Sign-offs.** A review is signed off exactly when it's of a named type, isn't marked as opaque, as depending on C or as having an invalid part, and the list has that type's name with the stamp that's worked out for it. A listed type is unused exactly when it has no such review. Once a sign-off's line has been split, it adds just its own stamp and approves no key, and is refused exactly when its type is empty or its stamp isn't 16 lowercase hex digits.
 - **Covered files.** The files that are gathered for a stamp are exactly those of the type's own declaration, its arguments' and all that they name, to any depth. That the stamp changes with them is only tested.
-- **The verdict.** It's a failure exactly when a key is unapproved, and a pass exactly when none is and every review is signed off. The summary begins with PASSED or FAILED in just those cases. An audit exits with 0 only if it passed, the Go code reported no error, and every write of the report succeeded. It exits with 1 if any type has an unapproved key, 3 if only reviews are due and 2 if it reports that it couldn't finish.
+- **The verdict.** It's a failure exactly when a key is unapproved, and a pass exactly when none is and every review is signed off. The summary begins with PASSED or FAILED in just those cases. An audit exits with 0 only if it passed, no list failed to be read or parsed, the Go code reported no error, and every write of the report succeeded. It exits with 1 if any type has an unapproved key, 3 if only reviews are due and 2 if it reports that it couldn't finish.
 
 ## What's only tested
-- **All of the Go code:** choosing a build's files, refusing source that has errors, and reading types, tags, methods, positions, the names in each declaration and the files' hashes. That includes giving each field an id of its own, on which the last sentence about lifting relies. test/builds.py compares the choice of files with the go command's on every platform, and test/imports.py compares the audited copy of a package with the one that the feed runs.
+- **All of the Go code:** choosing a build's files, refusing source that has errors, and reading types, tags, methods, positions, invalid parts, the names in each declaration and the files' hashes. That includes giving each field an id of its own, on which the last sentence about lifting relies. test/builds.py compares the choice of files with the go command's on every platform, and test/imports.py compares the audited copy of a package with the one that the feed runs.
 - **That the account of `encoding/json` is right.** test/against_go.py audits 1,500 random types, and compares the report with what the real encoder writes for them, five fields deep: each key with its origin and chain, each lost and hidden field, and each place to review.
-- **Reading the approved list:** splitting its lines into keys, pins and sign-offs, and giving each published type its own part of it.
+- **Reading the approved lists:** reading each file that's given, splitting its lines into keys, pins and sign-offs, and giving each published type its own part of it.
+- **The lists' order:** that the report follows it, and that it doesn't change which spelling of a type is found first, and so a review's status. test/random_lists.py audits 60 random sets of lists in every order, and compares their statuses and exit codes.
 - **Working out the text that a pin has to equal.** test/against_go.py copies right and wrong pins from the report of its random types, and predicts every row of the next one.
 - **Working out a stamp from its files.** test/random_stamps.py predicts the files and the stamps of over 100 random types, signs them off, and expects an edit to make just the right reviews due. test/sign_offs.py has files join and leave.
 - **Printing the report,** apart from the summary's first word. That includes the methods and reasons that a review shows, the line to sign it off, the counts, and the unused approvals and sign-offs.
