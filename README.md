@@ -97,7 +97,7 @@ A stamp covers the files of this build that declare the type, its type arguments
     sha256sum time/time.go time/zoneinfo.go | sha256sum | cut -c -16
 
 **A stamp can't see:**
-- A method's helpers, constants or variables in other files. Keep them in the method's file.
+- A method's helpers, constants or variables in other files, or a type there that only its body uses. Keep them in the method's file.
 - What a value holds at run time, such as what's in an interface or a map inside the type.
 - Where the type is used. A sign-off covers every use, including one that's added later, so pin the keys that hold it.
 - C's declarations.
@@ -130,29 +130,33 @@ Types that differ only by aliases, such as `Box[Label]` and `Box[Word]`, are one
 - Unnamed structs that are written alike may show the first one's file and line, where they're embedded by an alias or are a generic type's arguments. Their keys and chains are right.
 
 ## What's proved
-The proofs start from the types, tags, methods and declarations that the Go code found, and end at the audit that the report is printed from. They take src/encoding_rules.stet and src/routes.stet as their account of what `encoding/json` does. They cover the runs that finish.
+The proofs start from the types, tags, methods and declarations that the Go code found, and end before the report is printed. So if the Go code reads the wrong files or misses a method, an audit can still pass wrongly. The proofs take src/encoding_rules.stet and src/routes.stet as their account of what `encoding/json` does, and cover only the runs that finish.
 
-- **Lifting.** Every field that a struct can get through its embedded structs competes for its name, at the depth of its shortest route. Each competitor is a real field at the end of a real route, with the name that its tag or declaration gives it. A field cancels itself only if two different fields embed its struct.
+Below, "the list" is all of the approved lists, combined. An *opaque* type is an interface, a type from C, or one that JSON can't hold.
+
+- **Embedding.** Every field that a struct gets through its embedded structs competes for the name that its tag or declaration gives it, at the depth of its shortest route. No competitor is made up. A field competes with itself only if its struct is embedded in two places.
 - **Names.** A field gets its name exactly when it beats every rival, by depth and then by tagging. No name goes to two fields. Those that tie for first all cancel, and no deeper field takes their place.
 - **No key is missed.** Every key that the encoder can write, through any pointers, slices, arrays and maps, is listed with its chain of fields, unless a method or an opaque type writes it, or it lies under a `**`. A `**` hides no field: the object that it names has every key that it stands for.
-- **Approvals.** A key with no pin is approved exactly when its whole path is on the list. A pinned key is approved exactly when one of its pins equals the text that's worked out for it, and otherwise is listed as unapproved with all of its pins. That this text is what the report prints is only tested. A key on the list is unused exactly when it wasn't found.
-- **The list hides nothing.** Whatever it pins, approves or signs off, the audit has the same keys, chains, lost and hidden fields, and reviews.
-- **Lines add up.** Once a line has been split into a key and any pin, it approves just what it says, and voids no earlier pin. It's then refused exactly when its pin is empty, or its key would be both pinned and bare.
-- **Lists add up.** Whatever their order, the combined list has just the types, keys, pins and stamps that some list has, and has each type once. A key is pinned there exactly when some list pins it. Combining is refused exactly when no list names a type. Elsewhere in this section, "the list" is the combined one.
 - **No key is made up.** Every listed key, other than a `**`, is one that the encoder can write, and its chain is a real route to its field.
-- **Lost fields.** Every field that cancels is listed as lost, however it's nested, unless it lies under a `**`. Each one that's listed really ties with the rival that's shown, and each hidden field is really outranked by its rival.
-- **Reviews.** If the encoder can reach a type that has an encoding method or is opaque, that type is marked, however deep it is. Outside a `**`, so is one that's only embedded, or is the type of a map's keys. The opaque types are interfaces, those from C and those that JSON can't hold. Nothing on the list removes a mark, or a lost field.
-- **Sign-offs.** A review is signed off exactly when it's of a named type, isn't marked as opaque, as depending on C or as having an invalid part, and the list has that type's name with the stamp that's worked out for it. A listed type is unused exactly when it has no such review. Once a sign-off's line has been split, it adds just its own stamp and approves no key, and is refused exactly when its type is empty or its stamp isn't 16 lowercase hex digits.
-- **Covered files.** The files that are gathered for a stamp are exactly those of the type's own declaration, its arguments' and all that they name, to any depth. That the stamp changes with them is only tested.
-- **The verdict.** It's a failure exactly when a key is unapproved, and a pass exactly when none is and every review is signed off. The summary begins with PASSED or FAILED in just those cases. An audit exits with 0 only if it passed, no list failed to be read or parsed, the Go code reported no error, and every write of the report succeeded. It exits with 1 if any type has an unapproved key, 3 if only reviews are due and 2 if it reports that it couldn't finish.
+- **Lost fields.** Every field that cancels is listed as lost, unless it lies under a `**` or inside a value that a method writes. Each lost field really ties with the rival that's shown, and each hidden field is really outranked by its rival.
+- **Reviews.** If the encoder can reach a type that has an encoding method or is opaque, that type is marked for review, however deep it is. Outside a `**`, so is one that's only embedded, or is the type of a map's keys. Which methods and reasons a review gives is only tested.
+- **Approvals.** A key with no pin is approved exactly when its whole path is on the list. A pinned key is approved exactly when one of its pins matches, and otherwise is listed as unapproved with all of its pins. A key on the list is unused exactly when it wasn't found. Working out the text that a pin has to match is only tested.
+- **The list hides nothing.** Whatever it pins, approves or signs off, a published type has the same keys, chains, lost and hidden fields, and reviews.
+- **Lines add up.** Once a line has been split into its parts, it approves or signs off just what it says, and voids no earlier pin. A key is then refused exactly when its pin is empty, or it would be both pinned and bare in one file. A sign-off is refused exactly when its type is empty, or its stamp isn't 16 lowercase hex digits.
+- **Lists add up.** Whatever their order, the combined list has just the types, keys, pins and stamps that some list has, and has each type once. A key is pinned there exactly when some list pins it. Combining is refused exactly when no list names a type.
+- **Sign-offs.** A review is signed off exactly when it's one that can be, and the list has its type's name with today's stamp. It can be if its type is a named one with no invalid part, and its reasons don't say that it's opaque or depends on C. Since those reasons are only tested, it isn't proved that an interface or a type from C stays due. A sign-off is unused exactly when its type has no review that can be signed off.
+- **Covered files.** A stamp covers exactly the files that declare the type, its type arguments, the types that those declarations name, to any depth, and the encoding methods of any of them. A type that's used only in a method's body doesn't count. That the stamp changes with its files is only tested.
+- **The verdict.** An audit fails exactly when a key is unapproved, and passes exactly when none is and every review is signed off. The summary begins with FAILED or PASSED in just those cases.
+- **The exit code.** It's 0 for a pass, 1 for a failure, and 3 if only reviews are due. It's 2, with no verdict, if a list couldn't be read or parsed, the Go code reported an error, or a write of the report failed.
 
 ## What's only tested
-- **All of the Go code:** choosing a build's files, refusing source that has errors, and reading types, tags, methods, positions, invalid parts, the names in each declaration and the files' hashes. That includes giving each field an id of its own, on which the last sentence about lifting relies. test/builds.py compares the choice of files with the go command's on every platform, and test/imports.py compares the audited copy of a package with the one that the feed runs.
+- **All of the Go code:** choosing a build's files, refusing source that has errors, and reading types, tags, methods, positions, invalid parts, the names in each declaration and the files' hashes. That includes giving each field an id of its own, on which the last sentence about embedding relies. test/builds.py compares the choice of files with the go command's on every platform, and test/imports.py compares the audited copy of a package with the one that the feed runs.
 - **That the account of `encoding/json` is right.** test/against_go.py audits 1,500 random types, and compares the report with what the real encoder writes for them, five fields deep: each key with its origin and chain, each lost and hidden field, and each place to review.
-- **Reading the approved lists:** reading each file that's given, splitting its lines into keys, pins and sign-offs, and giving each published type its own part of it.
+- **Reading the approved lists:** reading each file that's given, and splitting its lines into keys, pins and sign-offs.
+- **That every listed type is audited,** against its own part of the list. The proofs show only that there are as many audits as types.
 - **The lists' order:** that the report follows it, and that it doesn't change which spelling of a type is found first, and so a review's status. test/random_lists.py audits 60 random sets of lists in every order, and compares their statuses and exit codes.
 - **Working out the text that a pin has to equal.** test/against_go.py copies right and wrong pins from the report of its random types, and predicts every row of the next one.
 - **Working out a stamp from its files.** test/random_stamps.py predicts the files and the stamps of over 100 random types, signs them off, and expects an edit to make just the right reviews due. test/sign_offs.py has files join and leave.
-- **Printing the report,** apart from the summary's first word. That includes the methods and reasons that a review shows, the line to sign it off, the counts, and the unused approvals and sign-offs.
+- **Printing the report,** apart from the summary's first word. That includes a review's details, the line to sign it off, the counts, and the unused approvals and sign-offs.
 
 That Go returns one type for each name is checked on every run.
