@@ -70,3 +70,61 @@ These follow README.md or NOTES.md, or are left open there. I saw each one.
 - **Should an alias of a C type bar sign-off?** This is NOTES.md's second question. With `Box[[1]Count]` before `Box[[1]Pair[C.int, Item]]`, a field that was added to Item reached the feed, and the audit passed.
 - **Should a bare key approve one that another list pins?** This is NOTES.md's first question. The ticket says that any list's approval counts, but the key is UNAPPROVED if the pin doesn't match. That errs on the safe side.
 - **Should settings that the audit doesn't follow stop it?** Each of these passed while the feed had an unlisted key: `go env -w GOFLAGS=-mod=mod` with a replaced folder that was edited after vendoring; `GOFIPS140=v1.0.0` with a file for the tag `fips140v1.0`; and `--tags goexperiment.jsonv2` with an `inline` tag.
+
+## 2027-01-08, a second review, at 53cb8e1, with Go 1.26
+I looked where the first review didn't, and again compared the built program with `go run`. The code hasn't changed since then, so the bugs above are still open, and these are numbered after them.
+
+These gave right answers: options in any order, joined by `=`, or with no value; 3,000 `--also` lists; lists that aren't UTF-8; the program, the module or all of GOROOT reached by a link; broken test files; a module that's named like a standard package; GOEXPERIMENT=boringcrypto; dot imports, generic aliases and packages with one name; pins and sign-offs copied back from a report with odd names; 1,036 of the standard library's types, published and then signed off (2 s); 20,000 instances of one generic type (16 s); and 3,000 reviewed types that lead to each other, with a file each (5 s).
+
+### Bugs, worst first
+Each module is `m`, in package main, unless it says otherwise.
+
+**7. With double quotes around the tags in GOFLAGS, the audit reads the wrong build, and passes.** A Makefile keeps the quotes in this line, and runs both the build and the audit with them:
+
+    export GOFLAGS = -tags="prod"
+
+    prod.go:  //go:build prod    type Permit struct{ ID int }
+    dev.go:   //go:build !prod   type Permit struct{ ID int; Note string }
+
+The list has `m.Permit` with `ID = Permit.ID`.
+- Right: Note is UNAPPROVED, or the audit stops. Go takes the quotes as part of the tag, and builds dev.go with no warning, so the feed is `{"ID":0,"Note":""}`. The audit has the very environment that the feed is built with, so this breaks rules 1 and 2 in NOTES.md.
+- Seen: it reads prod.go, prints `PASSED: 1 key`, and exits with 0.
+- It does the same for `-tags="prod,netgo"`, and where `--tags` and `go run -tags` both get a value with quotes, a trailing carriage return, or a tab or a newline between its tags. Single quotes are right.
+
+**8. The audit can't run if GOROOT's src folder is a link, as it is in Debian's and Ubuntu's packages of Go.** I laid out a copy of Go in that way: `lib/go-1.26` has bin, pkg and VERSION, and its `src` is a link to `../../share/go-1.26/src`. Audit any module that imports a standard package, with `--goroot "$(go env GOROOT)"`, as README.md says.
+- Right: the usual report. That Go runs the feed, and all of its files can be read.
+- Seen: `could not import encoding/json (open …/lib/go-1.26/src/encoding/json: permission denied)`, and exit 2. Giving `share/go-1.26` fails too, as it has no VERSION. README.md names no such limit.
+
+**9. A review names a method that isn't called, and can be signed off, while one from a C type writes the feed.** This is near bug 3, but here no methods cancel, and the method that's shown is the type's own.
+
+    import "C"
+    type Box[T any] struct{ v T }
+    func (Box[T]) MarshalJSON() ([]byte, error) { return []byte(`{"Note":"staff only"}`), nil }
+    type Permit struct{ Box[C.int] }
+    func (Permit) MarshalText() ([]byte, error) { return []byte("permit"), nil }
+
+The list has just `m.Permit`. MarshalJSON comes first, so the feed is `{"Note":"staff only"}`.
+- Right: the review names MarshalJSON, as it does with `Box[int]`, or says that Permit depends on C, and stays due. NOTES.md excuses what's left out by "a method that's always called", but this one never is.
+- Seen: it names only Permit's harmless MarshalText, with no caveat. With the sign-off that it offers, it prints `PASSED` and exits with 0.
+
+**10. A value that encodes well is said to be one that can't, so its audit can never pass.**
+
+    type Point struct{ X, Y int }
+    type Set map[Point]bool
+    func (s *Set) MarshalJSON() ([]byte, error) { return json.Marshal(len(*s)) }
+    type Permit struct{ Sites *Set; All []Set }
+
+The list has `m.Permit` with `Sites` and `All`. Both kinds of Set have an address, so the method is sure to be called, and the feed is `{"Sites":1,"All":[0]}`.
+- Right: each review names the method and offers a sign-off, as for a `*big.Int`.
+- Seen: each says `main.Set can't be encoded as JSON`, and offers none. It exits with 3 whatever the list has.
+
+**11. Three rare inputs that stop the audit, where it should give its usual report.**
+- A field of type `Box[interface{ int | any }]`, which Go compiles and encodes. Seen: `panic: no value has the type int | any`, with a stack trace, and exit 101.
+- Module `x.gov/portal` publishes a type from its top package, and vendors the module `x.gov/portal/client.go`, which is named as nats.go is. Go builds it. Seen: `x.gov/portal is in both . and vendor/x.gov/portal`, and exit 2, though that second folder has no Go file.
+- The module's folder has a name that isn't UTF-8, such as `$'d\xe9'`. Seen: `open go.mod: no such file or directory`, and exit 2, though it's there.
+
+### For the owner to decide
+I saw each of these.
+- **Should a `--goroot` that's older than go.mod's `go` line stop the audit?** With `go 1.27` there, Go 1.26 refuses to build the feed, but the audit passed, and skipped a `//go:build go1.27` file that gave Permit a MarshalJSON. README.md leaves the choice of GOROOT to the user, but its example runs `go env GOROOT` outside the module, where Go wouldn't switch to the module's toolchain.
+- **Should a go.mod from before Go 1.14 be treated as `-mod=mod` is?** With `go 1.13`, the build ignores vendor. A field that was added to a replaced folder after vendoring reached the feed, and the audit passed. README.md does warn of such edits.
+- **Should a carriage return inside a list's line be refused?** An `--also` file with old Mac line endings that starts with a comment is taken as one comment. Its type wasn't audited, and the audit passed.
