@@ -216,3 +216,84 @@ keys = "m.Permit\n  A\n  B\n"
 first, second = offered(audit(namesakes, keys))
 assert audit(namesakes, keys + first).stdout.endswith("1 to review by hand, 1 signed off\n")
 assert audit(namesakes, f"{keys}{first}\n{second}").returncode == 0
+
+# A note that's added to a type in the method's body makes the review due again.
+STANDARD = {
+    "goroot/src/encoding/json/json.go":
+        "package json\nfunc Marshal(v any) ([]byte, error) { return nil, nil }\n",
+    "goroot/src/bytes/buffer.go": """\
+package bytes
+type Buffer struct{ buf []byte }
+func (b *Buffer) Bytes() []byte { return b.buf }
+func NewBufferString(s string) *Buffer { return &Buffer{[]byte(s)} }
+""",
+}
+WRITES_RECORD = {**STANDARD, "site/permit.go": """\
+package m
+import "encoding/json"
+type Permit struct{ id int }
+func (p Permit) MarshalJSON() ([]byte, error) { return json.Marshal(Record{ID: p.id}) }
+"""}
+before = {**WRITES_RECORD, "site/record.go": "package m\ntype Record struct{ ID int }\n"}
+after = {**WRITES_RECORD, "site/record.go": "package m\ntype Record struct{ ID int; Note string }\n"}
+signed = "m.Permit\n" + offered(audit(before, "m.Permit"))[0]
+assert audit(before, signed).returncode == 0
+assert audit(after, signed).returncode == 3, "the sign-off outlived a new field"
+
+check(after, "m.Permit\nreviewed m.Permit = 63e61d27fb9ae297\n", 3, """\
+m.Permit
+  REVIEW  (whole value)  Permit
+                           m.Permit has the method (m.Permit).MarshalJSON (permit.go:4)
+                           covers permit.go, record.go
+                           signed off only for 63e61d27fb9ae297
+                           to sign off: reviewed m.Permit = 49927057685e541a
+
+NEEDS REVIEW: 0 keys, 0 unapproved, 0 lost fields, 1 to review by hand
+""")
+
+# That goes to any depth, but only through encoding methods.
+check({
+    **STANDARD,
+    "site/permit.go": """\
+package m
+import ("encoding/json"; "m/shared")
+type Permit struct{ id int }
+func (p Permit) MarshalJSON() ([]byte, error) {
+\ttype wire struct{ shared.Record }
+\treturn json.Marshal(wire{})
+}
+func (Permit) Check() any { return Staff{} }
+""",
+    "site/shared/record.go": "package shared\ntype Record struct{ Day Day }\n",
+    "site/shared/day.go": "package shared\ntype Day int\n",
+    "site/shared/day_json.go": 'package shared\nimport "encoding/json"\n'
+        "func (Day) MarshalJSON() ([]byte, error) { return json.Marshal(date{}) }\n",
+    "site/shared/date.go": "package shared\ntype date struct{ Year int }\n",
+    "site/staff.go": "package m\ntype Staff struct{ Home string }\n",
+}, "m.Permit\n", 3, """\
+m.Permit
+  REVIEW  (whole value)  Permit
+                           m.Permit has the method (m.Permit).MarshalJSON (permit.go:4)
+                           covers permit.go, shared/date.go, shared/day.go, shared/day_json.go, shared/record.go
+                           to sign off: reviewed m.Permit = 5d680a17a270483c
+
+NEEDS REVIEW: 0 keys, 0 unapproved, 0 lost fields, 1 to review by hand
+""")
+
+# A standard type in the body adds nothing.
+check({**STANDARD, "site/permit.go": """\
+package m
+import "bytes"
+type Permit struct{ id int }
+func (Permit) MarshalJSON() ([]byte, error) {
+\tvar out *bytes.Buffer = bytes.NewBufferString("1")
+\treturn out.Bytes(), nil
+}
+"""}, "m.Permit\nreviewed m.Permit = 1fe9dcf8025fe112\n", 0, """\
+m.Permit
+  REVIEW  (whole value)  Permit
+                           m.Permit has the method (m.Permit).MarshalJSON (permit.go:4)
+                           signed off
+
+PASSED: 0 keys, 0 unapproved, 0 lost fields, 0 to review by hand, 1 signed off
+""")
