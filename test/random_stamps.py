@@ -1,6 +1,7 @@
 #!/usr/bin/env python3
-"""Spreads random types over many files, and predicts each one's stamp from what it was made to name.
-Then it signs them all off, and expects an edit to make just the reviews that cover its file due.
+"""Spreads random types over many files, and predicts each one's stamp from what its declaration
+and its encoding methods were made to name. Then it signs them all off, and expects an edit to make
+just the reviews that cover its file due.
 
 An argument chooses another seed.
 """
@@ -14,6 +15,13 @@ WRAPPERS = ["*%s", "[]%s", "map[string]%s", "map[*%s]error", "chan %s", "func(%s
 WRAPPERS += ["interface{ Get() %s }", "[2]*%s", "struct{ hidden *%s }"]
 FIELDS = ["F%d %s", "f%d %s", 'F%d %s `json:"-"`', "T%d %s"]  # The last is spelled like a type.
 ENCODING_METHODS = ["MarshalJSON", "MarshalText", "MarshalJSONTo", "AppendText"]
+STATEMENTS = [
+    "var _ %s", "_ = new(%s)", "_ = (*%s)(nil)", "_ = []%s{}", "_ = any(nil).(%s)", "_ = func(%s) {}",
+    "switch any(nil).(type) { case %s: }", "{ type wire struct{ F %s } }", "_ = atomic.Pointer[%s]{}",
+    "defer func() { for range make(chan %s) {} }()", "_ = map[any]any{new(%s): nil}",
+    "_ = struct{ F any }{F: new(%s)}.F", "{ var _ bytes.Buffer; var _ %s }",
+]
+IMPORTS = {"atomic": "sync/atomic", "bytes": "bytes", **{f"p{n}": f"m/p{n}" for n in range(PACKAGES)}}
 
 sources = collections.defaultdict(str)
 own_files, named = collections.defaultdict(set), collections.defaultdict(set)
@@ -29,10 +37,11 @@ def declare(package, number):
     """Returns whether the type has an encoding method."""
     this = (package, number)
 
-    def mention(numbers):
+    def mention(numbers, is_covered=True):
         home = rng.randrange(package) if package and rng.random() < 0.2 else package
         other = rng.choice(numbers)
-        named[this].add((home, other))
+        if is_covered:
+            named[this].add((home, other))
         return f"T{other}" if home == package else f"p{home}.T{other}"
 
     # Go refuses a cycle of aliases, so an alias names only earlier types.
@@ -50,8 +59,14 @@ def declare(package, number):
 
     methods = rng.sample([*ENCODING_METHODS, "String"], rng.randint(0, 2) if can_have_methods else 0)
     for method in methods:
-        receiver = f"{rng.choice(['', '*'])}T{number}"
-        file = put(package, f"func ({receiver}) {method}() ([]byte, error) {{ return nil, nil }}")
+        receiver, statements = f"{rng.choice(['', '*'])}T{number}", ["return nil, nil"]
+        if rng.random() < 0.4:
+            statements.insert(0, rng.choice(STATEMENTS) % mention(range(TYPES_EACH), method != "String"))
+        if rng.random() < 0.2:
+            helper = f"help{method}{number}"
+            put(package, f"func {helper}() {{ var _ {mention(range(TYPES_EACH), is_covered=False)} }}")
+            statements.insert(0, f"{helper}()")
+        file = put(package, f"func ({receiver}) {method}() ([]byte, error) {{ {'; '.join(statements)} }}")
         if method != "String":
             own_files[this].add(file)
     return any(method != "String" for method in methods)
@@ -98,7 +113,7 @@ covers = {name: covered(each) for name, each in covers.items()}
 
 pathlib.Path("go.mod").write_text("module m\n\ngo 1.24\n")
 for file, text in sources.items():
-    imports = "".join(f'import "m/{name}"\n' for name in sorted(set(re.findall(r"(p\d+)\.", text))))
+    imports = "".join(f'import "{path}"\n' for name, path in IMPORTS.items() if f"{name}." in text)
     os.makedirs(os.path.dirname(file), exist_ok=True)
     pathlib.Path(file).write_text(f"package {os.path.dirname(file)}\n{imports}{text}")
 
