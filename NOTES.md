@@ -16,6 +16,7 @@
 9. A review is signed off exactly when it's one that can be, and any list has its type with today's stamp. If a covered file changes, joins or leaves, it's due again, and the audit doesn't pass.
 10. No sign-off removes a row, changes a key's status, or clears another type's review.
 11. The order of the lists never changes a row's status or the exit code.
+12. A new field in a type that a covered encoding method names, outside the standard library, makes the review due again.
 
 ## Other rules that a user would notice
 - The approved lists name the published types, so a feed whose type isn't on any of them isn't audited.
@@ -36,6 +37,8 @@
 - A review can be signed off if its type is a named one, and its details don't say that it's an interface, can't be encoded, or comes from or depends on C. What a method that's always called leaves out of the details doesn't count.
 - A type can't be signed off if its name is printed with "invalid type" in place of some part. Its review stays due, with no lines about covered files or signing off. Those words in a struct's tag or a field's name don't count.
 - A declaration names each type that's written in it, even in a constraint, a function's signature or an array's length, or beside a name from C. A constant isn't a type, so its file isn't covered.
+- A method's body names each type that's written in it, even in a closure or a local type. A local name, a label or a literal's key counts if it's spelled like a type that its file can see. A name after a dot counts only if a package's name is before it.
+- A standard type in a body is left out, but not its type arguments. One that a covered declaration names is still covered, even if the body reaches it by an alias.
 - An alias is covered if a covered declaration names it, or if it's among the arguments in the review's name for the type. Instances that differ only by aliases are one type, with the name and the stamp of the first that's found. To keep rule 11, that search doesn't follow the lists' order. It starts with the list that names the most types, and ties go by those types' names. Within a list, it follows that list's order.
 - Two covered files may have the same printed name, as one in the module and one in GOROOT may. Each has its own line in the stamp, even if their bytes are the same.
 - A review that could be signed off but isn't ends with `covers FILES`, then `signed off only for OLD` for each distinct stamp of its type, in the list's order, and then the line to add.

@@ -91,19 +91,24 @@ The type's REVIEW rows stay, but they end with `signed off`, and no longer keep 
 - Nor can a type whose name is printed with "invalid type" in place of some part, as `Box[[]Pair[C.int, Item]]` is. Its review has no lines about covered files or signing off.
 - A listed type with no row that could be signed off is shown as `unused sign-off: TYPE`, which doesn't change the exit code. A line with no type, no `=` or a malformed stamp is refused.
 
-A stamp covers the files of this build that declare the type, its type arguments, and every type that its declaration names, to any depth, including aliases and the types of unexported and skipped fields. It also covers the files that declare an encoding method of any of those. It's the start of the SHA-256 of a list of their hashes, ordered by name and then by hash, so you can check one:
+A stamp covers the files of this build that declare the type, its type arguments, and every type that its declaration names, to any depth, including aliases and the types of unexported and skipped fields. It also covers the files that declare an encoding method of any of those. A type that's written in such a method's body counts as if the declaration named it, unless it's a standard one, such as `bytes.Buffer`. So does a name there that may or may not be a type.
+
+A stamp is the start of the SHA-256 of a list of their hashes, ordered by name and then by hash, so you can check one:
 
     cd "$(go env GOROOT)/src"
     sha256sum time/time.go time/zoneinfo.go | sha256sum | cut -c -16
 
 **A stamp can't see:**
-- A method's helpers, constants or variables in other files, or a type there that only its body uses. Keep them in the method's file.
+- A method's helpers, constants or variables in other files, or the type's other methods there. Keep them in the method's file.
+- A type that only those name, even if they're in the method's file. `json.Marshal(p.record())` doesn't cover Record, but `var r Record = p.record()` does.
 - What a value holds at run time, such as what's in an interface or a map inside the type.
 - Where the type is used. A sign-off covers every use, including one that's added later, so pin the keys that hold it.
 - C's declarations.
 - Item in `Box[[]Pair[C.int, Item]]`, if `Box[[]Count]` is found first and Count is an alias of a type from C. go/types takes them for one type, which is printed as `Box[[]Count]` and can be signed off.
 
 Any edit to a covered file changes the stamp, even to a comment or its line endings. So upgrading Go may make the review of a `time.Time` due again.
+
+**Some stamps change when you upgrade** from a fieldaudit that didn't read methods' bodies. If a body names a type in a file that wasn't covered, the review is due again. Read that file before you sign it off, as it may have changed unnoticed.
 
 ### Several lists
 `--also FILE` adds another list, and may be repeated. So modules can share their sign-offs, and a build with one more feed needs only a small list of its own:
@@ -145,18 +150,18 @@ Below, "the list" is all of the approved lists, combined. An *opaque* type is an
 - **Lines add up.** Once a line has been split into its parts, it approves or signs off just what it says, and voids no earlier pin. A key is then refused exactly when its pin is empty, or it would be both pinned and bare in one file. A sign-off is refused exactly when its type is empty, or its stamp isn't 16 lowercase hex digits.
 - **Lists add up.** Whatever their order, the combined list has just the types, keys, pins and stamps that some list has, and has each type once. A key is pinned there exactly when some list pins it. Combining is refused exactly when no list names a type.
 - **Sign-offs.** A review is signed off exactly when it's one that can be, and the list has its type's name with today's stamp. It can be if its type is a named one with no invalid part, and its reasons don't say that it's opaque or depends on C. Since those reasons are only tested, it isn't proved that an interface or a type from C stays due. A sign-off is unused exactly when its type has no review that can be signed off.
-- **Covered files.** A stamp covers exactly the files that declare the type, its type arguments, the types that those declarations name, to any depth, and the encoding methods of any of them. A type that's used only in a method's body doesn't count. That the stamp changes with its files is only tested.
+- **Covered files.** A stamp covers exactly the files that declare the type, its type arguments, the types that those declarations and their encoding methods name, to any depth, and the encoding methods of any of them. Finding those names, leaving out the standard ones in a body, and that the stamp changes with its files are only tested.
 - **The verdict.** An audit fails exactly when a key is unapproved, and passes exactly when none is and every review is signed off. The summary begins with FAILED or PASSED in just those cases.
 - **The exit code.** It's 0 for a pass, 1 for a failure, and 3 if only reviews are due. It's 2, with no verdict, if a list couldn't be read or parsed, the Go code reported an error, or a write of the report failed.
 
 ## What's only tested
-- **All of the Go code:** choosing a build's files, refusing source that has errors, and reading types, tags, methods, positions, invalid parts, the names in each declaration and the files' hashes. That includes giving each field an id of its own, on which the last sentence about embedding relies. test/builds.py compares the choice of files with the go command's on every platform, and test/imports.py compares the audited copy of a package with the one that the feed runs.
+- **All of the Go code:** choosing a build's files, refusing source that has errors, and reading types, tags, methods, positions, invalid parts, the names in each declaration and method, and the files' hashes. That includes giving each field an id of its own, on which the last sentence about embedding relies. test/builds.py compares the choice of files with the go command's on every platform, and test/imports.py compares the audited copy of a package with the one that the feed runs.
 - **That the account of `encoding/json` is right.** test/against_go.py audits 1,500 random types, and compares the report with what the real encoder writes for them, five fields deep: each key with its origin and chain, each lost and hidden field, and each place to review.
 - **Reading the approved lists:** reading each file that's given, and splitting its lines into keys, pins and sign-offs.
 - **That every listed type is audited,** against its own part of the list. The proofs show only that there are as many audits as types.
 - **The lists' order:** that the report follows it, and that it doesn't change which spelling of a type is found first, and so a review's status. test/random_lists.py audits 60 random sets of lists in every order, and compares their statuses and exit codes.
 - **Working out the text that a pin has to equal.** test/against_go.py copies right and wrong pins from the report of its random types, and predicts every row of the next one.
-- **Working out a stamp from its files.** test/random_stamps.py predicts the files and the stamps of over 100 random types, signs them off, and expects an edit to make just the right reviews due. test/sign_offs.py has files join and leave.
+- **Working out a stamp from its files.** test/random_stamps.py predicts the files and the stamps of over 100 random types and their methods, signs them off, and expects an edit to make just the right reviews due. test/sign_offs.py has files join and leave.
 - **Printing the report,** apart from the summary's first word. That includes a review's details, the line to sign it off, the counts, and the unused approvals and sign-offs.
 
 That Go returns one type for each name is checked on every run.

@@ -33,7 +33,8 @@ pub data GoType {
 pub fn GoType.is_named(self) -> Bool { not @declarations.is_empty() }
 
 // A type's or an alias's declaration. `names` has every declared type that's written in it, whether
-// or not JSON depends on it. `files` has its own file and those of the type's encoding methods.
+// or not JSON depends on it, and those in the bodies of the type's encoding methods, apart from
+// standard ones. `files` has its own file and those of the encoding methods.
 pub data Declaration { names: List<DeclarationId>, files: List<FileId> }
 
 // `sha256` is the hash of the bytes that were parsed, in lowercase hex.

@@ -14,7 +14,7 @@ import (
 )
 
 func Load(moduleFolder, goRoot string, tagLists []string, names []TypeName) (Loaded, error) {
-	module, err := gosource.Open(moduleFolder, goRoot, tagLists)
+	module, err := gosource.Open(moduleFolder, goRoot, tagLists, isEncodingMethod)
 	if err != nil {
 		return Loaded{}, err
 	}
@@ -116,13 +116,12 @@ func (b *graphBuilder) addDeclaration(name *types.TypeName) Int {
 	}
 
 	// A promoted method needs no search, as it's declared for a type that this one names.
-	files := []Int{b.addFileOf(name)}
+	files, written := []Int{b.addFileOf(name)}, b.module.NamesInDeclaration(name)
 	if named, isNamed := name.Type().(*types.Named); isNamed {
 		for method := range named.Methods() {
-			for _, wanted := range encodingMethods {
-				if method.Name() == wanted.name {
-					files = append(files, b.addFileOf(method))
-				}
+			if isEncodingMethod(method.Name()) {
+				files = append(files, b.addFileOf(method))
+				written = append(written, b.module.NamesInBody(method)...)
 			}
 		}
 	}
@@ -130,7 +129,7 @@ func (b *graphBuilder) addDeclaration(name *types.TypeName) Int {
 	id := len(b.graph.Declarations)
 	b.declarationIDs[name] = id
 	b.graph.Declarations = append(b.graph.Declarations, Declaration{Files: files})
-	names := b.addDeclarations(b.module.NamesInDeclaration(name))
+	names := b.addDeclarations(written)
 	b.graph.Declarations[id].Names = names
 	return id
 }
@@ -153,6 +152,15 @@ var encodingMethods = []struct {
 	name     string
 	isV2Only bool
 }{{"MarshalJSON", false}, {"MarshalText", false}, {"MarshalJSONTo", true}, {"AppendText", true}}
+
+func isEncodingMethod(name string) bool {
+	for _, method := range encodingMethods {
+		if method.name == name {
+			return true
+		}
+	}
+	return false
+}
 
 func (b *graphBuilder) encodersOf(t types.Type) []Encoder {
 	if _, isPointer := t.Underlying().(*types.Pointer); isPointer {

@@ -40,6 +40,11 @@ test "a type's arguments are covered, but not the place where it's used" {
     == ["alias.go", "box/box.go", "box/json.go", "word.go", "word_text.go"]
 }
 
+test "a name in a method's body is covered if it may be a type, unless it's a standard one" {
+  expect covered(each("Shadowed", "Renamed[int]")) == ["bodies.go", "leaf.go"]
+  expect covered("InAssembly") == ["bodies.go"]
+}
+
 test "an unnamed type covers nothing" {
   expect covered_in(cases.load("stamps", "Boxes").type_of_field(8)) == []
 }

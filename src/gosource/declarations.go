@@ -14,6 +14,24 @@ type declaration struct {
 	scope *types.Scope
 }
 
+// A body is a method's. Bodies aren't type-checked, so its scope is that of its file.
+type body struct {
+	block *ast.BlockStmt
+	scope *types.Scope
+}
+
+// noteBodies keeps only the bodies that were asked for, as the rest are most of a package's syntax.
+func (m *Module) noteBodies(files []*ast.File, scopes map[ast.Node]*types.Scope) {
+	for _, file := range files {
+		for _, method := range file.Decls {
+			method, ok := method.(*ast.FuncDecl)
+			if ok && method.Body != nil && m.needsBody(method.Name.Name) {
+				m.bodies[method.Name.Pos()] = body{method.Body, scopes[file]}
+			}
+		}
+	}
+}
+
 func (m *Module) noteDeclarations(
 	pkg *types.Package, files []*ast.File, scopes map[ast.Node]*types.Scope,
 ) {
@@ -47,8 +65,24 @@ func (m *Module) IsDeclared(name *types.TypeName) bool {
 // go/types forgets the B in `type A B`, and gives up on a type that mentions C.
 func (m *Module) NamesInDeclaration(name *types.TypeName) []*types.TypeName {
 	declared := m.declarations[name]
+	return namesIn(declared.spec, declared.scope)
+}
+
+// NamesInBody returns each type from outside the standard library that's written in a method's body.
+// A local name or a literal's key that's spelled like a type is taken for that type.
+func (m *Module) NamesInBody(method *types.Func) []*types.TypeName {
+	written, hasBody := m.bodies[method.Pos()]
+	if !hasBody {
+		return nil
+	}
+	return slices.DeleteFunc(namesIn(written.block, written.scope), func(name *types.TypeName) bool {
+		return !m.IsDeclared(name) || m.FileOf(name).isStandard
+	})
+}
+
+func namesIn(syntax ast.Node, scope *types.Scope) []*types.TypeName {
 	lookUp := func(ident *ast.Ident) types.Object {
-		_, object := declared.scope.LookupParent(ident.Name, token.NoPos)
+		_, object := scope.LookupParent(ident.Name, token.NoPos)
 		return object
 	}
 
@@ -76,7 +110,7 @@ func (m *Module) NamesInDeclaration(name *types.TypeName) []*types.TypeName {
 		}
 		return false
 	}
-	ast.Inspect(declared.spec, visit)
+	ast.Inspect(syntax, visit)
 	return names
 }
 

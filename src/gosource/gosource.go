@@ -31,13 +31,16 @@ type Module struct {
 	packages map[string]*types.Package
 	// Why the vendor folder can't be relied on. That only matters if a package is needed from it.
 	vendorError error
+	// Says, by a method's name, whether NamesInBody will be asked about it.
+	needsBody func(method string) bool
 	// These are noted as each package is read.
 	sources      map[*token.File]*File
 	declarations map[*types.TypeName]declaration
+	bodies       map[token.Pos]body // By the position of the method's name.
 }
 
 // Open reads the go.mod in folder. The standard library comes from goRoot.
-func Open(folder, goRoot string, tagLists []string) (*Module, error) {
+func Open(folder, goRoot string, tagLists []string, needsBody func(string) bool) (*Module, error) {
 	mod, err := readGoMod(folder)
 	if err != nil {
 		return nil, err
@@ -54,9 +57,11 @@ func Open(folder, goRoot string, tagLists []string) (*Module, error) {
 		context:     context,
 		packages:    map[string]*types.Package{"unsafe": types.Unsafe},
 		vendorError: checkVendor(folder, mod),
+		needsBody:   needsBody,
 
 		sources:      map[*token.File]*File{},
 		declarations: map[*types.TypeName]declaration{},
+		bodies:       map[token.Pos]body{},
 	}, nil
 }
 
@@ -92,8 +97,9 @@ func (m *Module) Position(object types.Object) string {
 
 // A File is one that the build reads. Its name is as in a position, so two may have the same one.
 type File struct {
-	Name   string
-	SHA256 [sha256.Size]byte
+	Name       string
+	SHA256     [sha256.Size]byte
+	isStandard bool
 }
 
 // FileOf returns the file that has a declaration, or nil for what's built into Go.
@@ -132,6 +138,7 @@ func (m *Module) Import(importPath string) (*types.Package, error) {
 		return nil, err
 	}
 	m.noteDeclarations(pkg, files, info.Scopes)
+	m.noteBodies(files, info.Scopes)
 	m.packages[importPath] = pkg
 	return pkg, nil
 }
@@ -218,7 +225,9 @@ func (m *Module) parse(source location) ([]*ast.File, error) {
 			return nil, err
 		}
 		m.sources[m.files.File(file.Package)] = &File{
-			Name: strings.ToValidUTF8(shown, "\uFFFD"), SHA256: sha256.Sum256(text),
+			Name:       strings.ToValidUTF8(shown, "\uFFFD"),
+			SHA256:     sha256.Sum256(text),
+			isStandard: source.root == m.standard,
 		}
 		files = append(files, file)
 	}
