@@ -1,6 +1,7 @@
 #!/usr/bin/env python3
 """Runs a small module through the built program with several lists, and compares whole reports."""
-import os, pathlib, subprocess, tempfile
+import audits
+from audits import check, check_refused
 
 METHOD = "MarshalJSON() ([]byte, error) { return nil, nil }\n"
 
@@ -20,28 +21,12 @@ PERMIT = "m.Permit\n  id = Permit.ID\n  note = Permit.Note\n  day = Permit.Day\n
 SIGNED = "reviewed m.Day = 914e30aa8ef9fb38\n"
 
 
-def audit(approved, also, options=(), site=SITE):
+def audit(approved, also, options=(), site=SITE, **settings):
     """`also` has each extra list's text by its file's name, or None if the file is missing."""
-    files = {"site/go.mod": "module m\n\ngo 1.24\n", "goroot/VERSION": "go1.24.0\n"}
-    files |= {f"site/{name}": text for name, text in site.items()} | {"approved.txt": approved} | also
-    with tempfile.TemporaryDirectory() as folder:
-        for name, text in files.items():
-            if text is not None:
-                path = pathlib.Path(folder, name)
-                path.parent.mkdir(parents=True, exist_ok=True)
-                path.write_text(text)
-        command = [os.environ["PROGRAM"], "site", "approved.txt", "--goroot", "goroot", *options]
-        command += [word for name in also for word in ["--also", name]]
-        return subprocess.run(command, cwd=folder, capture_output=True, encoding="utf-8")
-
-
-def check(result, exit_code, report):
-    assert result.stdout == report, f"expected\n{report}\nand found\n{result.stdout}{result.stderr}"
-    assert result.returncode == exit_code, f"exited with {result.returncode} after\n{report}"
-
-
-def check_refused(result, message):
-    assert (result.returncode, result.stdout) == (2, "") and message in result.stderr, result
+    files = {f"site/{name}": text for name, text in site.items()}
+    files |= {name: text for name, text in also.items() if text is not None}
+    lists = [word for name in also for word in ["--also", name]]
+    return audits.audit(files, approved, *options, *lists, **settings)
 
 
 # Keys and sign-offs add up, and a list may name no type.

@@ -1,25 +1,14 @@
 #!/usr/bin/env python3
 """Runs small modules through the built program, and compares whole reports, stamps included."""
-import os, pathlib, re, subprocess, tempfile
+import re
+import audits
+from audits import audit
 
 METHOD = "() ([]byte, error) { return nil, nil }\n"
 
 
-def audit(files, approved):
-    with tempfile.TemporaryDirectory() as folder:
-        given = {"site/go.mod": "module m\n\ngo 1.24\n", "goroot/VERSION": "go1.24.0\n"}
-        for name, text in {**given, **files, "approved.txt": approved}.items():
-            path = pathlib.Path(folder, name)
-            path.parent.mkdir(parents=True, exist_ok=True)
-            path.write_bytes(text.encode())
-        command = [os.environ["PROGRAM"], "site", "approved.txt", "--goroot", "goroot"]
-        return subprocess.run(command, cwd=folder, capture_output=True, encoding="utf-8")
-
-
 def check(files, approved, exit_code, report):
-    result = audit(files, approved)
-    assert result.stdout == report, f"expected\n{report}\nand found\n{result.stdout}{result.stderr}"
-    assert result.returncode == exit_code, f"exited with {result.returncode} after\n{report}"
+    audits.check(audit(files, approved), exit_code, report)
 
 
 def offered(result):
