@@ -17,6 +17,7 @@
 10. No sign-off removes a row, changes a key's status, or clears another type's review.
 11. The order of the lists never changes a row's status or the exit code.
 12. A new field in a type that a covered encoding method names, outside the standard library, makes the review due again.
+13. Given the build's tags and CGO_ENABLED, the audit reads the files that they choose.
 
 ## Other rules that a user would notice
 - The approved lists name the published types, so a feed whose type isn't on any of them isn't audited.
@@ -54,6 +55,8 @@
 - A generic type is named with its arguments, as in `example.gov/portal/feed.Page[Permit]`. An argument from another package needs an alias in this one.
 - A syntax error, a type error outside a function's body or a missing import stops the audit, if it's in a published type's package or in any that it imports. Test files aren't read.
 - A declaration that can't be checked without C stops the audit.
+- If CGO_ENABLED isn't exactly 0 or 1, a loaded package whose Go files differ with cgo and without stops the audit, on any platform, and the message names one such file. A file that imports "C" counts. Test files, C files and standard packages don't.
+- Standard packages are always read as they are without cgo, since they have the same API that way.
 - A workspace that needs another module stops the audit.
 - A GOOS and GOARCH that Go can't build for stop the audit. So do `-overlay` or `-modfile` in GOFLAGS, `jsonv2` in GOEXPERIMENT, and a `--goroot` with no VERSION file. The spelling of tags, experiments and processor levels isn't checked.
 - `--tags` takes the place of any tags in GOFLAGS. If it's repeated, the lists add up, where the go command keeps only the last.

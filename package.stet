@@ -4,4 +4,4 @@ stet 55 sha384:26ddffcae810c9e652173bd82c143449b901fbec22662ef3d37be99e9c436ea6b
 limits src/main.stet
   may read $1, $2, $--goroot, each $--also
 
-foreign src/loader sandboxed with GOOS, GOARCH, CGO_ENABLED, GOFLAGS, GOEXPERIMENT, GOWORK, GO386, GOAMD64, GOARM, GOARM64, GOMIPS, GOMIPS64, GOPPC64, GORISCV64, GOWASM
+foreign src/loader sandboxed with GOOS, GOARCH, GOFLAGS, GOEXPERIMENT, GOWORK, GO386, GOAMD64, GOARM, GOARM64, GOMIPS, GOMIPS64, GOPPC64, GORISCV64, GOWASM

@@ -11,7 +11,7 @@ pub data Case { graph: Graph, root: TypeId }
 pub fn load(folder: Str, name: Str, build_tags: [Text] = []) -> Case {
   names = [TypeName { import_path: "cases/{folder}", name }]
   go_root = grants.readable("testdata/goroot")
-  loaded = Loader.load(grants.readable("testdata/cases"), go_root, build_tags, names)
+  loaded = Loader.load(grants.readable("testdata/cases"), go_root, build_tags, true, names)
   Case { graph: loaded.graph, root: loaded.roots[0] }
 }
 

@@ -13,8 +13,11 @@ import (
 	"fieldaudit/src/gosource"
 )
 
-func Load(moduleFolder, goRoot string, tagLists []string, names []TypeName) (Loaded, error) {
-	module, err := gosource.Open(moduleFolder, goRoot, tagLists, isEncodingMethod)
+func Load(
+	moduleFolder, goRoot string, tagLists []string, hasCgo *bool, names []TypeName,
+) (Loaded, error) {
+	build := gosource.Build{GoRoot: goRoot, TagLists: tagLists, HasCgo: hasCgo}
+	module, err := gosource.Open(moduleFolder, build, isEncodingMethod)
 	if err != nil {
 		return Loaded{}, err
 	}

@@ -17,6 +17,7 @@ pub port Loader {
     module_folder: grants.Readable,
     go_root: grants.Readable,
     tag_lists: [Text],  // Each is written as for `go build -tags`.
+    has_cgo: Bool?,     // If it isn't known, loading fails wherever that matters.
     names: [TypeName],
   ) readonly -> Loaded fails glue.LibraryError
     guarded claim if succeeds { result.roots.size == names.size }

@@ -43,11 +43,18 @@ fn read_list(file: cli.File) -> ApprovedList {
   approvals.parse(text) catch e { fail Failure { message: "{file.text()}: {e}" } }
 }
 
+// Go takes any other value to mean that it should look for a C compiler.
+fn has_cgo() -> Bool? {
+  value = try Env.get("CGO_ENABLED")
+  if value == "1" { true } else if value == "0" { false } else { none }
+}
+
 fn load_types(options: Options, names: [TypeName]) -> Loaded {
   Loader.load(
     grants.readable(options.module_folder.path()),
     grants.readable(options.goroot.path()),
     options.tags,
+    has_cgo(),
     names,
   ) catch e {
     fail Failure { message: "{options.module_folder.text()}: {e.message}" }

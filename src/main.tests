@@ -1,7 +1,9 @@
 // These run main on a simulated machine, with the real Go loader and the modules in testdata/.
 import server/scenarios { CommandResult, run_command, start_command, write_file }
 
-fn with_tool(scene: fn()) { scenarios.run(main, autostart: false, scene) }
+fn with_tool(scene: fn()) {
+  scenarios.run(main, autostart: false, settings: ["CGO_ENABLED=1"], scene: scene)
+}
 
 const arguments = "testdata/cases list --goroot testdata/goroot"
 
@@ -45,6 +47,19 @@ test "a field that a build tag adds fails the audit" with scenarios {
       expect result.exit_code == 1
       expect result.stdout.contains("UNAPPROVED  Note    T.Note (builds/staff.go:5)")
     }
+  })
+}
+
+test "the audit stops if it can't tell whether the build has cgo" with scenarios {
+  asks = "cgo decides whether builds/cgo.go is built, so set CGO_ENABLED to 0 or 1"
+  scenarios.run(main, autostart: false, () => {
+    write_file("list", "cases/builds.T\n Public")
+    for setting in ["", "CGO_ENABLED= ", "CGO_ENABLED=true "] {
+      expect run_command(setting + arguments)
+        == refusal("testdata/cases: {asks}, as in the feed's build")
+    }
+
+    expect run_command("CGO_ENABLED=0 {arguments}").exit_code == 0
   })
 }
 

@@ -24,6 +24,14 @@ FIXED = {
     "spare/t.go": "package spare\ntype T struct{}\n",
 }
 
+# This is laid out as the real os/user is, which takes the audit a second to read with its imports.
+write({
+    "VERSION": "go1.24.0\n",
+    "src/os/user/c.go": 'package user\nimport "C"\ntype id = C.uid_t\n',
+    "src/os/user/with.go": "//go:build cgo\n\npackage user\nvar current id\n",
+    "src/os/user/without.go": "//go:build !cgo\n\npackage user\nvar current int\n",
+}, "goroot")
+
 
 def random_files():
     for package in ["feed", "part", "spare"]:
@@ -35,8 +43,8 @@ def random_files():
             yield f"{package}/{method}{suffix}.go", text
 
 
-go_root, seen = run("go", "env", "GOROOT").stdout.strip(), collections.Counter()
-for case in range(40):
+seen = collections.Counter()
+for case in range(100):
     folder, files, tags = f"module{case}", dict(random_files()), rng.choice(["", "a", "cgo", "a,cgo"])
     write({**FIXED, **files}, folder)
     built = {}
@@ -48,7 +56,7 @@ for case in range(40):
     seen[bool(in_doubt)] += 1
     for value in ["0", "1", None, rng.choice(["", "true", "2", "01", "1 "])]:
         settings = {} if value is None else {"CGO_ENABLED": value}
-        command = [os.environ["PROGRAM"], ".", "approved", "--goroot", go_root, "--tags", tags]
+        command = [os.environ["PROGRAM"], ".", "approved", "--goroot", "../goroot", "--tags", tags]
         audit = run(*command, folder=folder, **settings)
         if in_doubt and value not in built:
             check_refused(audit, "CGO_ENABLED")

@@ -135,7 +135,7 @@ reviewed m.Box[m.Item] = 24282562a4dddfb5
     "box.go": f"package m\ntype Box[T any] struct{{ value T }}\nfunc (Box[T]) {METHOD}"
         + struct("Pair[A, B any]", "A A", "B B"),
     "item.go": "package m\ntype Item struct{ Name string }\n",
-}), 3, """\
+}, CGO_ENABLED="1"), 3, """\
 m.Permit
   approved  Pairs  Permit.Pairs (permit.go:4)
   approved  Item   Permit.Item (permit.go:5)

@@ -3,6 +3,7 @@
 package gosource
 
 import (
+	"cmp"
 	"crypto/sha256"
 	"errors"
 	"fmt"
@@ -27,6 +28,8 @@ type Module struct {
 	standard string // The standard library's folder.
 	files    *token.FileSet
 	context  build.Context
+	// If it isn't, then context has cgo, and each package has to have the same files without it.
+	isCgoKnown bool
 	// A package is nil here while it's being checked.
 	packages map[string]*types.Package
 	// Why the vendor folder can't be relied on. That only matters if a package is needed from it.
@@ -39,22 +42,23 @@ type Module struct {
 	bodies       map[token.Pos]body // By the position of the method's name.
 }
 
-// Open reads the go.mod in folder. The standard library comes from goRoot.
-func Open(folder, goRoot string, tagLists []string, needsBody func(string) bool) (*Module, error) {
+// Open reads the go.mod in folder.
+func Open(folder string, given Build, needsBody func(string) bool) (*Module, error) {
 	mod, err := readGoMod(folder)
 	if err != nil {
 		return nil, err
 	}
-	context, err := buildContext(goRoot, tagLists)
+	context, err := buildContext(given)
 	if err != nil {
 		return nil, err
 	}
 	return &Module{
 		path:        mod.path,
 		folder:      folder,
-		standard:    filepath.Join(goRoot, "src"),
+		standard:    filepath.Join(given.GoRoot, "src"),
 		files:       token.NewFileSet(),
 		context:     context,
+		isCgoKnown:  given.HasCgo != nil,
 		packages:    map[string]*types.Package{"unsafe": types.Unsafe},
 		vendorError: checkVendor(folder, mod),
 		needsBody:   needsBody,
@@ -204,17 +208,40 @@ func exists(name string) bool {
 	return !errors.Is(err, fs.ErrNotExist)
 }
 
-func (m *Module) parse(source location) ([]*ast.File, error) {
+// chooseFiles returns the names of the Go files that the build reads for a package.
+func (m *Module) chooseFiles(source location) ([]string, error) {
 	context := m.context
-	if source.root == m.standard {
-		context.CgoEnabled = false // It has the same API without C.
+	if source.root == m.standard { // It has the same API without C.
+		context.CgoEnabled = false
+		context.BuildTags = slices.DeleteFunc(
+			slices.Clone(context.BuildTags), func(tag string) bool { return tag == "cgo" })
 	}
 	listing, err := context.ImportDir(source.folder(), 0)
+	names := slices.Concat(listing.GoFiles, listing.CgoFiles)
+	if m.isCgoKnown || source.root == m.standard || !slices.Contains(listing.AllTags, "cgo") {
+		return names, err
+	}
+
+	// A listing has its files even if it comes with an error, such as that there are none.
+	context.CgoEnabled = false
+	without, errWithout := context.ImportDir(source.folder(), 0)
+	for _, name := range slices.Concat(names, without.GoFiles) {
+		if slices.Contains(names, name) != slices.Contains(without.GoFiles, name) {
+			return nil, fmt.Errorf(
+				"cgo decides whether %s is built, so set CGO_ENABLED to 0 or 1, as in the feed's build",
+				path.Join(source.below, name))
+		}
+	}
+	return names, cmp.Or(err, errWithout)
+}
+
+func (m *Module) parse(source location) ([]*ast.File, error) {
+	names, err := m.chooseFiles(source)
 	if err != nil {
 		return nil, err
 	}
 	var files []*ast.File
-	for _, name := range slices.Concat(listing.GoFiles, listing.CgoFiles) {
+	for _, name := range names {
 		text, err := os.ReadFile(filepath.Join(source.folder(), name))
 		if err != nil {
 			return nil, err

@@ -31,9 +31,16 @@ var platforms = map[string]string{
 	"windows":   "386 amd64 arm arm64",
 }
 
-// buildContext chooses files as the go command in goRoot would. go/build reads the other variables
+// A Build has the settings that don't come from this process's environment.
+type Build struct {
+	GoRoot   string
+	TagLists []string // Each is written as for `go build -tags`.
+	HasCgo   *bool    // It's nil if the go command would decide, by looking for a C compiler.
+}
+
+// buildContext chooses files as the go command in GoRoot would. go/build reads the other variables
 // that package.stet lists by itself, but it accepts any platform, and knows nothing of GOFLAGS.
-func buildContext(goRoot string, tagLists []string) (build.Context, error) {
+func buildContext(given Build) (build.Context, error) {
 	context, flags := build.Default, goFlags()
 	if !slices.Contains(strings.Fields(platforms[context.GOOS]), context.GOARCH) {
 		return context, fmt.Errorf(
@@ -47,10 +54,11 @@ func buildContext(goRoot string, tagLists []string) (build.Context, error) {
 	if slices.Contains(strings.Split(os.Getenv("GOEXPERIMENT"), ","), "jsonv2") {
 		return context, errors.New("GOEXPERIMENT has jsonv2, whose encoder can write other keys")
 	}
-	context.BuildTags = buildTags(tagLists, flags)
+	context.BuildTags = buildTags(given.TagLists, flags)
+	context.CgoEnabled = given.HasCgo == nil || *given.HasCgo
 
 	var err error
-	context.ReleaseTags, err = releaseTags(goRoot)
+	context.ReleaseTags, err = releaseTags(given.GoRoot)
 	return context, err
 }
 
