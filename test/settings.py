@@ -50,3 +50,23 @@ check(audit({
     "goroot/src/os/user/user.go": "package user\ntype ID int\n",
     "goroot/src/os/user/lookup.go": "//go:build !cgo\n\npackage user\nconst pure = true\n",
 }, APPROVED), 0, passed("permit.go:3"))
+
+# The build takes a double quote, a carriage return or a tab as part of a tag.
+BY_TAG = permit("prod", "prod.go", "dev.go")
+check(audit(BY_TAG, APPROVED, GOFLAGS='-tags="prod"'), 1, failed("dev.go:4"))
+for tags in ['"prod"', "netgo,prod\r", "netgo\tprod"]:
+    check(audit(BY_TAG, APPROVED, "--tags", tags), 1, failed("dev.go:4"))
+
+# But a space or a single quote makes it split the list at white space, and remove quotes.
+for tags in ['netgo "prod"', "'prod'", "netgo prod\r"]:
+    check(audit(BY_TAG, APPROVED, "--tags", tags), 0, passed("prod.go:4"))
+
+# Each --tags is split by itself.
+check(audit(BY_TAG, APPROVED, "--tags", "a b", "--tags", "netgo,prod"), 0, passed("prod.go:4"))
+check(audit(BY_TAG, APPROVED, "--tags", "a b", "--tags", '"prod"'), 1, failed("dev.go:4"))
+
+for tags in ["'prod", 'netgo "prod', "netgo,a prod"]:
+    check_refused(audit(BY_TAG, APPROVED, "--tags", tags, "--tags", "prod"), "--tags")
+for flags in ["'-tags=prod", "-tags prod", "-tags='netgo prod'", "-tags='prod -tags=prod", "-tags"]:
+    check_refused(audit(BY_TAG, APPROVED, GOFLAGS=flags), "GOFLAGS")
+    check_refused(audit(BY_TAG, APPROVED, "--tags", "prod", GOFLAGS=flags), "GOFLAGS")
