@@ -59,7 +59,9 @@
 - Standard packages are always read as they are without cgo, since they have the same API that way.
 - A workspace that needs another module stops the audit.
 - A GOOS and GOARCH that Go can't build for stop the audit. So do `-overlay` or `-modfile` in GOFLAGS, `jsonv2` in GOEXPERIMENT, and a `--goroot` with no VERSION file. The spelling of tags, experiments and processor levels isn't checked.
-- `--tags` takes the place of any tags in GOFLAGS. If it's repeated, the lists add up, where the go command keeps only the last.
+- `--tags` takes the place of any tags in GOFLAGS. If it's repeated, each list is split by itself and they add up, where the go command keeps only the last.
+- A list of tags is split as Go does: at commas, with nothing trimmed, unless it has a space or a single quote. Then it's split at white space, and a word may be quoted. An open quote stops the audit, and so does a comma in that second kind of list.
+- GOFLAGS is split into words in that second way. An open quote, a word that isn't a flag, or a `-tags`, `-race`, `-msan` or `-asan` that Go refuses stops the audit, even if `--tags` is given. Whether Go has a flag of some other name, or accepts its value, isn't checked.
 - An audit that needs a vendored package stops if vendor/modules.txt is missing or disagrees with go.mod, if a go.work applies, or if GOFLAGS has `-mod=mod` or `-mod=readonly` while a module is replaced by a folder.
 - An import path that's in two of the module, its vendor folder and GOROOT stops the audit, as it stops a build.
 - A file that names a published type twice is refused. Any file may name none, but if they all do, the audit is refused, and the message names the usual list.

@@ -31,7 +31,7 @@ That prints:
 
 The first argument is the folder that has go.mod. If the module imports other modules, run `go mod vendor` there before each audit, since the module cache isn't read. The audit stops if the vendored versions aren't those in go.mod, but it can't tell that a replaced module's folder has been edited since.
 
-One run audits one build, so give it the `--goroot`, the `--tags a,b` and the environment that the feed is built with. It reads GOOS, GOARCH, CGO_ENABLED, GOFLAGS, GOEXPERIMENT and the processor's level, such as GOAMD64. It can't read what `go env -w` saved, so export those settings.
+One run audits one build, so give it the `--goroot`, the `--tags a,b` and the environment that the feed is built with. It reads GOOS, GOARCH, CGO_ENABLED, GOFLAGS, GOEXPERIMENT and the processor's level, such as GOAMD64. It can't read what `go env -w` saved, so export those settings. GOFLAGS and each `--tags` are split as Go splits them, so in `-tags="prod"` the quotes are part of the tag. The audit stops if Go can't split one.
 
 If CGO_ENABLED isn't 0 or 1, Go decides by looking for a C compiler. The audit doesn't guess: where that decides whether a file outside the standard library is read, it stops and names the file. Set CGO_ENABLED to what `go env CGO_ENABLED` prints where the feed is built.
 
@@ -157,7 +157,7 @@ Below, "the list" is all of the approved lists, combined. An *opaque* type is an
 - **The exit code.** It's 0 for a pass, 1 for a failure, and 3 if only reviews are due. It's 2, with no verdict, if a list couldn't be read or parsed, the Go code reported an error, or a write of the report failed.
 
 ## What's only tested
-- **All of the Go code:** choosing a build's files, refusing source that has errors, and reading types, tags, methods, positions, invalid parts, the names in each declaration and method, and the files' hashes. That includes giving each field an id of its own, on which the last sentence about embedding relies. test/builds.py compares the choice of files with the go command's on every platform, test/cgo_builds.py does so with CGO_ENABLED set and unset, and test/imports.py compares the audited copy of a package with the one that the feed runs.
+- **All of the Go code:** choosing a build's files, refusing source that has errors, and reading types, tags, methods, positions, invalid parts, the names in each declaration and method, and the files' hashes. That includes giving each field an id of its own, on which the last sentence about embedding relies. test/builds.py compares the choice of files with the go command's on every platform, test/cgo_builds.py does so with CGO_ENABLED set and unset, test/random_tags.py does for 600 spellings of GOFLAGS and `--tags`, and test/imports.py compares the audited copy of a package with the one that the feed runs.
 - **That the account of `encoding/json` is right.** test/against_go.py audits 1,500 random types, and compares the report with what the real encoder writes for them, five fields deep: each key with its origin and chain, each lost and hidden field, and each place to review.
 - **Reading the approved lists:** reading each file that's given, and splitting its lines into keys, pins and sign-offs.
 - **That every listed type is audited,** against its own part of the list. The proofs show only that there are as many audits as types.

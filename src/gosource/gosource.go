@@ -48,7 +48,11 @@ func Open(folder string, given Build, needsBody func(string) bool) (*Module, err
 	if err != nil {
 		return nil, err
 	}
-	context, err := buildContext(given)
+	flags, err := goFlags()
+	if err != nil {
+		return nil, err
+	}
+	context, err := buildContext(given, flags)
 	if err != nil {
 		return nil, err
 	}
@@ -60,7 +64,7 @@ func Open(folder string, given Build, needsBody func(string) bool) (*Module, err
 		context:     context,
 		isCgoKnown:  given.HasCgo != nil,
 		packages:    map[string]*types.Package{"unsafe": types.Unsafe},
-		vendorError: checkVendor(folder, mod),
+		vendorError: checkVendor(folder, mod, flags),
 		needsBody:   needsBody,
 
 		sources:      map[*token.File]*File{},

@@ -6,9 +6,7 @@ import (
 	"go/build"
 	"os"
 	"path/filepath"
-	"regexp"
 	"slices"
-	"strconv"
 	"strings"
 )
 
@@ -40,8 +38,8 @@ type Build struct {
 
 // buildContext chooses files as the go command in GoRoot would. go/build reads the other variables
 // that package.stet lists by itself, but it accepts any platform, and knows nothing of GOFLAGS.
-func buildContext(given Build) (build.Context, error) {
-	context, flags := build.Default, goFlags()
+func buildContext(given Build, flags map[string]string) (build.Context, error) {
+	context := build.Default
 	if !slices.Contains(strings.Fields(platforms[context.GOOS]), context.GOARCH) {
 		return context, fmt.Errorf(
 			"Go can't build for %s/%s, so check GOOS and GOARCH", context.GOOS, context.GOARCH)
@@ -54,44 +52,14 @@ func buildContext(given Build) (build.Context, error) {
 	if slices.Contains(strings.Split(os.Getenv("GOEXPERIMENT"), ","), "jsonv2") {
 		return context, errors.New("GOEXPERIMENT has jsonv2, whose encoder can write other keys")
 	}
-	context.BuildTags = buildTags(given.TagLists, flags)
 	context.CgoEnabled = given.HasCgo == nil || *given.HasCgo
 
 	var err error
+	if context.BuildTags, err = buildTags(given.TagLists, flags); err != nil {
+		return context, err
+	}
 	context.ReleaseTags, err = releaseTags(given.GoRoot)
 	return context, err
-}
-
-var quotedOrPlain = regexp.MustCompile(`'[^']*'|"[^"]*"|\S+`)
-
-// goFlags returns the last value that GOFLAGS gives each flag.
-func goFlags() map[string]string {
-	flags := map[string]string{}
-	for _, flag := range quotedOrPlain.FindAllString(os.Getenv("GOFLAGS"), -1) {
-		name, value, hasValue := strings.Cut(strings.Trim(flag, `'"`), "=")
-		if !hasValue {
-			value = "true"
-		}
-		flags[strings.TrimLeft(name, "-")] = value
-	}
-	return flags
-}
-
-// As in the go command, tags on the command line take the place of those in GOFLAGS.
-func buildTags(tagLists []string, flags map[string]string) []string {
-	written := flags["tags"]
-	if len(tagLists) > 0 {
-		written = strings.Join(tagLists, ",")
-	}
-	tags := strings.FieldsFunc(written, func(c rune) bool {
-		return c <= ' ' || strings.ContainsRune(`,'"`, c)
-	})
-	for _, sanitizer := range []string{"race", "msan", "asan"} {
-		if isOn, _ := strconv.ParseBool(flags[sanitizer]); isOn {
-			tags = append(tags, sanitizer)
-		}
-	}
-	return tags
 }
 
 // releaseTags returns go1.1, go1.2 and so on, up to the version in goRoot.

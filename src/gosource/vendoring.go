@@ -11,7 +11,7 @@ import (
 )
 
 // checkVendor fails if the build may use other source than what's in the module's vendor folder.
-func checkVendor(folder string, mod goMod) error {
+func checkVendor(folder string, mod goMod, flags map[string]string) error {
 	absolute, err := filepath.Abs(folder)
 	if err != nil {
 		return err
@@ -23,7 +23,7 @@ func checkVendor(folder string, mod goMod) error {
 	if err != nil {
 		return fmt.Errorf("%w, so run go mod vendor", err)
 	}
-	mode := cmp.Or(goFlags()["mod"], "vendor")
+	mode := cmp.Or(flags["mod"], "vendor")
 	for _, words := range vendoredModules(string(listing)) {
 		path := words[0]
 		version := cmp.Or(mod.versions[path], words[1]) // An old go.mod omits indirect modules.
