@@ -1,0 +1,62 @@
+#!/usr/bin/env python3
+"""Signs off all that the audit offers for small modules with C in them, and checks what stays due."""
+import re
+import audits
+
+METHOD = "() ([]byte, error) { return nil, nil }"
+COMMON = f"""\
+type Label struct{{}}
+func (Label) MarshalText{METHOD}
+type Box[T any] struct{{ v T }}
+func (Box[T]) MarshalText{METHOD}
+type Sealed[T any] struct{{ v T }}
+func (Sealed[T]) MarshalJSON{METHOD}
+type Level C.int
+func (Level) MarshalText{METHOD}
+"""
+
+
+def audit(source, approved):
+    files = {"site/permit.go": f'package m\nimport "C"\n{source}\n{COMMON}'}
+    return audits.audit(files, approved, CGO_ENABLED="1")
+
+
+def sign_off(source, *keys):
+    approved = "m.Permit\n" + "".join(f"  {key}\n" for key in keys)
+    offered = re.findall("to sign off: (.*)", audit(source, approved).stdout)
+    return audit(source, approved + "\n".join(offered))
+
+
+def check_due(source, *keys):
+    result = sign_off(source, *keys)
+    assert result.returncode == 3 and "depends on C" in result.stdout, f"{source}\n{result.stdout}"
+
+
+def check_passes(source, *keys):
+    result = sign_off(source, *keys)
+    assert result.returncode == 0 and " C" not in result.stdout, f"{source}\n{result.stdout}"
+
+
+# The two methods cancel, so the feed is {"Note":""}.
+check_due("type Permit struct { Label; Box[C.int]; Note string }", "Note")
+
+# These cancel too, so the feed has the keys Lat and Level.
+check_due(f"type Permit struct {{ ID int; Lat; Level }}\ntype Lat C.double\nfunc (Lat) MarshalText{METHOD}", "ID")
+
+# A MarshalJSON that go/types can't see is called in place of Permit's own MarshalText.
+check_due(f"type Permit struct {{ Sealed[C.int] }}\nfunc (Permit) MarshalText{METHOD}")
+check_due(f"type Permit Outer[C.int]\ntype Outer[T any] struct {{ Sealed[T] }}\nfunc (Permit) MarshalText{METHOD}")
+
+# A map's key is written by MarshalText, unless it's a string, as a typedef of _GoString_ is.
+check_due(f"type Permit map[Key]int\ntype Key C.name\nfunc (Key) MarshalText{METHOD}", "*")
+check_due(f"type Permit map[Key]int\ntype Key struct {{ Inner; Box[C.int] }}\ntype Inner struct {{ Label }}\n"
+          f"func (Key) MarshalJSON{METHOD}", "*")
+
+# C can't change any of these.
+check_passes("type Permit struct { A Level; B []*Level; M map[Level]Level }", "A", "B", "M", "M.*")
+check_passes(f"type Permit [C.N]byte\nfunc (Permit) MarshalText{METHOD}")
+check_passes(f"type Permit Box[C.int]\nfunc (Permit) MarshalText{METHOD}")
+check_passes(f"type Permit struct {{ Box[C.int] }}\nfunc (Permit) MarshalJSON{METHOD}")
+check_passes(f"type Permit []Item\ntype Item struct {{ Box[C.int] }}\nfunc (*Item) MarshalJSON{METHOD}")
+check_passes("type Permit struct { Sealed[int]; Inner }\ntype Inner struct { Sealed[C.int] }")
+check_passes(f"type Permit struct {{ Rec }}\ntype Rec C.struct_rec\nfunc (Rec) MarshalJSON{METHOD}")
