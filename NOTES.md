@@ -18,6 +18,7 @@
 11. The order of the lists never changes a row's status or the exit code.
 12. A new field in a type that a covered encoding method names, outside the standard library, makes the review due again.
 13. Given the build's tags and CGO_ENABLED, the audit reads the files that they choose.
+14. No sign-off clears a review whose keys or method C could change.
 
 ## Other rules that a user would notice
 - The approved lists name the published types, so a feed whose type isn't on any of them isn't audited.
@@ -36,6 +37,10 @@
 - A sign-off is an unindented line: `reviewed`, spaces or tabs, a type, the line's last `=`, and a stamp of 16 lowercase hex digits. If it lacks one of those, it's refused by its line. `reviewed.Permit` still names a published type.
 - A sign-off's type is compared exactly with the name in a review's details. So types from two packages with one name share their lines, and each needs its own stamp among them.
 - A review can be signed off if its type is a named one, and its details don't say that it's an interface, can't be encoded, or comes from or depends on C. What a method that's always called leaves out of the details doesn't count.
+- A value's review depends on C if a type from C could add, cancel or outrank the encoding method that's called, or could add fields where no method is sure to be. So a type's own MarshalJSON is always safe, and its own MarshalText is unless it's a struct that embeds a type from C, at any depth, or is declared as a generic one that embeds anything, with C among its arguments. A promoted method is safe only if it's shallower than all that C could add.
+- The review of an embedded type whose method isn't promoted depends on C if that type comes from C, or embeds one that does.
+- The review of a map's key type depends on C if C could change its MarshalText, or could make it a string, whose method isn't called. Any name from C could be a string, apart from the basic numbers, such as `C.int`, and `C.enum_` names.
+- A review that depends on C says so in its last line, unless another of its lines already bars a sign-off.
 - A type can't be signed off if its name is printed with "invalid type" in place of some part. Its review stays due, with no lines about covered files or signing off. Those words in a struct's tag or a field's name don't count.
 - A declaration names each type that's written in it, even in a constraint, a function's signature or an array's length, or beside a name from C. A constant isn't a type, so its file isn't covered.
 - A method's body names each type that's written in it, even in a closure or a local type. A local name, a label or a literal's key counts if it's spelled like a type that its file can see. A name after a dot counts only if a package's name is before it.
@@ -48,7 +53,7 @@
 - Unnamed structs that are written alike may show the first one's file and line.
 - A field with `omitempty` or `omitzero` counts as published.
 - The encoding methods are MarshalJSON, MarshalText, MarshalJSONTo and AppendText, whether a type declares one or gets it by embedding, and even if its signature is wrong.
-- A type's fields aren't listed where its method is sure to be called. They're listed, beside the review, where it may not be, as for a pointer receiver on a value with no address. A published type is assumed to be passed by value.
+- A type's fields aren't listed where its method is sure to be called. They're listed, beside the review, where it may not be, as for a pointer receiver on a value with no address, or a promoted method that a type from C may cancel. A published type is assumed to be passed by value.
 - A struct that's embedded twice at one depth loses its own fields, but the fields that it embeds are published, and listed once, by the first route. That's what `encoding/json` does.
 - An embedded type from C is taken to be a struct whose fields and methods aren't known. So the object that embeds it, at any depth, is marked for review, whatever its tag and whether or not it's exported. A Go type that's written with a name from C, as in `Box[C.int]` or `[C.N]Permit`, counts as one from C.
 - Approving a `**` approves, at every deeper level, the keys that are approved for the object that it repeats.

@@ -40,11 +40,7 @@ pub data Place {
 fn Place.is_encoded_by_method(self, graph: Graph) -> Bool {
   claim result == calls_method(graph, self)
 
-  graph.go_type(@type_id).encoders.any(encoder => match encoder.called {
-    :always => true
-    :if_addressable => @is_addressable
-    :not_at_all | :unknown => false
-  })
+  graph.go_type(@type_id).encoders.any(encoder => encoder.is_sure_to_be_called(@is_addressable))
 }
 
 // Whether every key here is one that `outer` has too. A value with no address can have more, as it

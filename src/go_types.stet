@@ -27,6 +27,17 @@ pub data GoType {
   // Whether it's a named type with "invalid type" in place of a part of its name. go/types forgets
   // all of a part that mentions C, so `declarations` may lack some of the types written there.
   has_invalid_part: Bool = false,
+
+  // It's filled in only for a type with encoders, since no other can be signed off.
+  up_to_c: UpToC = UpToC {},
+}
+
+// What C could change about a type.
+pub data UpToC {
+  json_method: Bool = false,  // Which MarshalJSON it has, if any.
+  text_method: Bool = false,  // Which MarshalText it has, if any.
+  fields: Bool = false,       // It comes from C, or embeds such a type at any depth.
+  is_string: Bool = false,    // If it is one, then as a map's key it's written without its method.
 }
 
 // Built-in types don't count.
@@ -44,11 +55,20 @@ pub data SourceFile { name: Text, sha256: Text }
 // is that field's type.
 pub data Encoder { method: Text, receiver: Text, position: Text, called: Called, is_promoted: Bool }
 
+pub fn Encoder.is_sure_to_be_called(self, is_addressable: Bool) -> Bool {
+  match @called {
+    :always => true
+    :if_addressable => is_addressable
+    :not_at_all | :unless_hidden | :unknown => false
+  }
+}
+
 // When encoding/json calls a method in place of encoding the value itself.
 pub type Called =
   | always
   | if_addressable  // It has a pointer receiver.
   | not_at_all      // It has the wrong signature, or only encoding/json/v2 knows it.
+  | unless_hidden   // It's promoted, and a member of a type from C may cancel or outrank it.
   | unknown         // A type from C may hide one. `receiver` names the embedded field.
 
 pub type Shape =

@@ -6,7 +6,6 @@ import (
 	"fmt"
 	"go/types"
 	"reflect"
-	"slices"
 	"strings"
 	"unicode"
 
@@ -95,6 +94,14 @@ func (b *graphBuilder) addTypeAs(t types.Type, isEmbedded bool) Int {
 	b.graph.Types = append(b.graph.Types, GoType{Name: nameOf(t), Encoders: b.encodersOf(t)})
 	shape := b.shapeOf(t, isEmbedded)
 	b.graph.Types[id].Shape = shape
+	if len(b.graph.Types[id].Encoders) > 0 {
+		b.graph.Types[id].UpToC = UpToC{
+			JSONMethod: b.module.MayHideMember(t, "MarshalJSON"),
+			TextMethod: b.module.MayHideMember(t, "MarshalText"),
+			Fields:     gosource.HasUnknownMembers(t) || shape == ShapeOpaque{OpacityFromC},
+			IsString:   b.module.MayBeCString(t),
+		}
+	}
 	if _, isNamed := t.(*types.Named); isNamed {
 		b.graph.Types[id].Declarations = b.addDeclarations(gosource.NamesInType(t))
 		b.graph.Types[id].HasInvalidPart = gosource.HasInvalidPart(t)
@@ -180,6 +187,8 @@ func (b *graphBuilder) encodersOf(t types.Type) []Encoder {
 		}
 		if wanted.isV2Only || !isMarshaler(method) {
 			called = CalledNotAtAll
+		} else if b.module.MayHideMember(t, wanted.name) {
+			called = CalledUnlessHidden
 		}
 		encoders = append(encoders, Encoder{
 			Method:     wanted.name,
@@ -204,37 +213,13 @@ func (b *graphBuilder) unknownEncodersOf(t types.Type) []Encoder {
 		field := parent.Field(i)
 		_, isUnnamed := jsonTag(parent.Tag(i)).(TagUnnamed)
 		isLifted := isUnnamed && !types.IsInterface(field.Type())
-		if field.Embedded() && !isLifted && hasUnknownMethods(field.Type(), map[types.Type]bool{}) {
+		if field.Embedded() && !isLifted && gosource.HasUnknownMembers(field.Type()) {
 			encoders = append(encoders, Encoder{
 				Receiver: field.Name(), Position: b.module.Position(field), Called: CalledUnknown,
 			})
 		}
 	}
 	return encoders
-}
-
-// hasUnknownMethods says whether t comes from C, or embeds such a type at any depth.
-func hasUnknownMethods(t types.Type, seen map[types.Type]bool) bool {
-	if seen[t] {
-		return false
-	}
-	seen[t] = true
-	var embedded []types.Type
-	switch t := t.Underlying().(type) {
-	case *types.Basic:
-		return t.Kind() == types.Invalid
-	case *types.Pointer:
-		embedded = append(embedded, t.Elem())
-	case *types.Interface:
-		embedded = slices.Collect(t.EmbeddedTypes())
-	case *types.Struct:
-		for field := range t.Fields() {
-			if field.Embedded() {
-				embedded = append(embedded, field.Type())
-			}
-		}
-	}
-	return slices.ContainsFunc(embedded, func(t types.Type) bool { return hasUnknownMethods(t, seen) })
 }
 
 // methodOf returns a method in t's method set, which may be a promoted one, or else nil.
@@ -279,8 +264,10 @@ func (b *graphBuilder) shapeOf(t types.Type, isEmbedded bool) Shape {
 		return ShapeArray{b.addType(t.Elem())}
 	case *types.Map:
 		if !canBeKey(t.Key()) {
-			if t.Key().Underlying() == types.Typ[types.Invalid] {
-				return ShapeOpaque{OpacityFromC} // The key may be one of C's integers.
+			// The key may be one of C's integers, or have a method that go/types can't see.
+			if t.Key().Underlying() == types.Typ[types.Invalid] ||
+				b.module.MayHideMember(t.Key(), "MarshalText") {
+				return ShapeOpaque{OpacityFromC}
 			}
 			return ShapeOpaque{OpacityUnsupported}
 		}

@@ -68,6 +68,7 @@ table use_prefix(used_as: Use) -> Str {
 table caveat(called: Called) -> Str {
   :always or :unknown => ""
   :if_addressable     => ", which is skipped for a value with no address"
+  :unless_hidden      => ", which a type from C may cancel or outrank"
   :not_at_all         => ", which encoding/json doesn't call"
 }
 
@@ -84,6 +85,12 @@ fn Writer.review_rows(self, review: Review) -> List<Row> {
   var rows: List<Row> = [row("REVIEW", place.path, @origin(place.chain))]
   for encoder in review.encoders { rows += encoder_rows(subject, encoder) }
   if review.opacity is some(opacity) { rows.push(detail("{subject} {obstacle(opacity)}")) }
+  if review.depends_on_c and not review.names_obstacle() {
+    rows.push(
+      detail("{subject} depends on C, which could change the method or fields that write it")
+    )
+  }
+
   if @ledger.standing(review) is some(standing) { rows += standing_rows(name, standing) }
   rows
 }

@@ -21,16 +21,14 @@ pub fn Ledger.standing(self, review: Review) -> read Standing? {
 
 pub fn Ledger.clears(self, review: Review) -> Bool { @standing(review) is some(:signed_off) }
 
-// Whether the review's details name an interface, C, or a type that can't be encoded.
-fn has_obstacle(review: Review) -> Bool {
-  review.opacity is not none or review.encoders.any(encoder => encoder.called is :unknown)
-}
+fn has_obstacle(review: Review) -> Bool { review.names_obstacle() or review.depends_on_c }
 
 spec fn can_be_signed_off(graph: Graph, review: Review) -> Bool {
   go_type = graph.types.get(Int(review.place.type_id)) else return false
   go_type.declarations.size > 0
     and not go_type.has_invalid_part
     and review.opacity is none
+    and not review.depends_on_c
     and every encoder in review.encoders { encoder.called is not :unknown }
 }
 

@@ -64,13 +64,13 @@ def embedding():
     return f"struct {{ {'; '.join(fields)}; Note{len(source)} int }}"
 
 
-declare("C.bare", [])
 for methods in METHOD_SETS:
+    declare("C.bare", [])  # Its fields may have the methods' names.
     for body in ["struct{}", "struct{}", "C.thing", "C.int", "[C.N]int"]:
         declare(body, methods)
     declare("struct{}", methods, is_generic=True)
     declare(f"struct {{ {generics[-1]}[T] }}", [], is_generic=True)
-for _ in range(500):
+for _ in range(600):
     body = embedding() if rng.random() < 0.85 else f"{rng.choice(generics)}[C.int]"
     declare(body, rng.choice([[]] * 7 + METHOD_SETS))
 

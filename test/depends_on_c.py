@@ -39,6 +39,22 @@ def check_passes(source, *keys):
 
 # The two methods cancel, so the feed is {"Note":""}.
 check_due("type Permit struct { Label; Box[C.int]; Note string }", "Note")
+audits.check(audit("type Permit struct { Label; Box[C.int]; Note string }", "m.Permit"), 1, """\
+m.Permit
+  UNAPPROVED  Note           Permit.Note (permit.go:3)
+  REVIEW      (whole value)  Permit
+                               m.Permit has the method (m.Label).MarshalText (permit.go:5), which a type from C may cancel or outrank
+                               that method comes from an embedded field, and leaves out the other fields
+                               m.Permit depends on C, which could change the method or fields that write it
+  REVIEW      (whole value)  Permit.Label (permit.go:3)
+                               embedded m.Label has the method (m.Label).MarshalText (permit.go:5)
+                               covers permit.go
+                               to sign off: reviewed m.Label = 2c3555ce5b756f1b
+  REVIEW      (whole value)  Permit.Box (permit.go:3)
+                               embedded invalid type comes from C, so its fields aren't known
+
+FAILED: 1 key, 1 unapproved, 0 lost fields, 3 to review by hand
+""")
 
 # These cancel too, so the feed has the keys Lat and Level.
 check_due(f"type Permit struct {{ ID int; Lat; Level }}\ntype Lat C.double\nfunc (Lat) MarshalText{METHOD}", "ID")
@@ -51,6 +67,10 @@ check_due(f"type Permit Outer[C.int]\ntype Outer[T any] struct {{ Sealed[T] }}\n
 check_due(f"type Permit map[Key]int\ntype Key C.name\nfunc (Key) MarshalText{METHOD}", "*")
 check_due(f"type Permit map[Key]int\ntype Key struct {{ Inner; Box[C.int] }}\ntype Inner struct {{ Label }}\n"
           f"func (Key) MarshalJSON{METHOD}", "*")
+
+# This doesn't compile, but go/types can't tell.
+check_due(f"type Permit map[Key]int\ntype Key Loop[int]\ntype Loop[T any] Loop[C.int]\n"
+          f"func (Key) MarshalText{METHOD}", "*")
 
 # C can't change any of these.
 check_passes("type Permit struct { A Level; B []*Level; M map[Level]Level }", "A", "B", "M", "M.*")
