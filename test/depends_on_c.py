@@ -80,3 +80,21 @@ check_passes(f"type Permit struct {{ Box[C.int] }}\nfunc (Permit) MarshalJSON{ME
 check_passes(f"type Permit []Item\ntype Item struct {{ Box[C.int] }}\nfunc (*Item) MarshalJSON{METHOD}")
 check_passes("type Permit struct { Sealed[int]; Inner }\ntype Inner struct { Sealed[C.int] }")
 check_passes(f"type Permit struct {{ Rec }}\ntype Rec C.struct_rec\nfunc (Rec) MarshalJSON{METHOD}")
+
+# go/types takes these two for one type, whose stamp would lack Item.
+result = sign_off("""\
+type Count = C.int
+type Pair[A, B any] struct { A A; B B }
+type Item struct { Name string }
+type Permit struct { Counts Sealed[[1]Count]; Pairs Sealed[[1]Pair[C.int, Item]] }""", "Counts", "Pairs")
+audits.check(result, 3, """\
+m.Permit
+  approved  Counts  Permit.Counts (permit.go:6)
+  approved  Pairs   Permit.Pairs (permit.go:6)
+  REVIEW    Counts  Permit.Counts (permit.go:6)
+                      m.Sealed[[1]m.Count] has the method (m.Sealed[[1]m.Count]).MarshalJSON (permit.go:12)
+  REVIEW    Pairs   Permit.Pairs (permit.go:6)
+                      m.Sealed[[1]m.Count] has the method (m.Sealed[[1]m.Count]).MarshalJSON (permit.go:12)
+
+NEEDS REVIEW: 2 keys, 0 unapproved, 0 lost fields, 2 to review by hand
+""")
