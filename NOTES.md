@@ -2,7 +2,6 @@
 
 ## Open questions about the spec
 - Should a bare key in one list approve a key that another list pins? The ticket says that a key is approved if any list approves it, but rule 7 says that a pinned key needs a pin to match. They clash only where no pin matches, and there rule 7 wins: the key is UNAPPROVED, with its pins. To approve it, pin it in either list.
-- Should a type also be barred from sign-off if an alias hides its "invalid type"? After `type Count = C.int`, go/types takes `Box[[]Count]` and `Box[[]Pair[C.int, Item]]` for one type. If the first spelling is found first, both rows have its name and stamp, which doesn't cover Item. For now that can be signed off, since its name isn't printed with "invalid type".
 
 ## Rules that must always hold
 1. Every key that my feed can show is listed with the field that it comes from, or lies under something that's marked for review.
@@ -41,7 +40,7 @@
 - The review of an embedded type whose method isn't promoted depends on C if that type comes from C, or embeds one that does.
 - The review of a map's key type depends on C if C could change its MarshalText, or could make it a string, whose method isn't called. Any name from C could be a string, apart from the basic numbers, such as `C.int`, and `C.enum_` names.
 - A review that depends on C says so in its last line, unless another of its lines already bars a sign-off.
-- A type can't be signed off if its name is printed with "invalid type" in place of some part. Its review stays due, with no lines about covered files or signing off. Those words in a struct's tag or a field's name don't count.
+- A type can't be signed off if its name is printed with "invalid type" in place of some part, or has an alias that stands for such a part, at any depth. Its review stays due, with no lines about covered files or signing off. Those words in a struct's tag or a field's name don't count.
 - A declaration names each type that's written in it, even in a constraint, a function's signature or an array's length, or beside a name from C. A constant isn't a type, so its file isn't covered.
 - A method's body names each type that's written in it, even in a closure or a local type. A local name, a label or a literal's key counts if it's spelled like a type that its file can see. A name after a dot counts only if a package's name is before it.
 - A standard type in a body is left out, but not its type arguments. One that a covered declaration names is still covered, even if the body reaches it by an alias.

@@ -91,7 +91,7 @@ The type's REVIEW rows stay, but they end with `signed off`, and no longer keep 
 - If your builds differ, give a type several lines. Any one match signs it off.
 - Only a named type's review can be signed off. One whose details say that it's an interface, can't be encoded, or comes from or depends on C can't be, and stays due.
 - A review depends on C wherever C could change which method or fields write the value, as an embedded `Box[C.int]` may cancel or outrank a MarshalText. An ordinary field of `type Level C.int`, with a method of its own, doesn't.
-- Nor can a type whose name is printed with "invalid type" in place of some part, as `Box[[]Pair[C.int, Item]]` is. Its review has no lines about covered files or signing off.
+- Nor can a type whose name is printed with "invalid type" in place of some part, as `Box[[]Pair[C.int, Item]]` is, or has an alias for such a part, as `Box[[]Count]` does after `type Count = C.int`. Its review has no lines about covered files or signing off.
 - A listed type with no row that could be signed off is shown as `unused sign-off: TYPE`, which doesn't change the exit code. A line with no type, no `=` or a malformed stamp is refused.
 
 A stamp covers the files of this build that declare the type, its type arguments, and every type that its declaration names, to any depth, including aliases and the types of unexported and skipped fields. It also covers the files that declare an encoding method of any of those. A type that's written in such a method's body counts as if the declaration named it, unless it's a standard one, such as `bytes.Buffer`. So does a name there that may or may not be a type.
@@ -104,10 +104,9 @@ A stamp is the start of the SHA-256 of a list of their hashes, ordered by name a
 **A stamp can't see:**
 - A method's helpers, constants or variables in other files, or the type's other methods there. Keep them in the method's file.
 - A type that only those name, even if they're in the method's file. `json.Marshal(p.record())` doesn't cover Record, but `var r Record = p.record()` does.
-- What a value holds at run time, such as what's in an interface or a map inside the type.
+- What a value holds at run time, such as what's in an interface or a map inside the type. go/types also takes `Box[interface{ Getter[C.int] }]` for `Box[any]`, if it finds that first.
 - Where the type is used. A sign-off covers every use, including one that's added later, so pin the keys that hold it.
 - C's declarations, where a method of your own writes a value from C.
-- Item in `Box[[]Pair[C.int, Item]]`, if `Box[[]Count]` is found first and Count is an alias of a type from C. go/types takes them for one type, which is printed as `Box[[]Count]` and can be signed off.
 
 Any edit to a covered file changes the stamp, even to a comment or its line endings. So upgrading Go may make the review of a `time.Time` due again.
 
@@ -160,7 +159,7 @@ Below, "the list" is all of the approved lists, combined. An *opaque* type is an
 ## What's only tested
 - **All of the Go code:** choosing a build's files, refusing source that has errors, and reading types, tags, methods, positions, invalid parts, the names in each declaration and method, and the files' hashes. That includes giving each field an id of its own, on which the last sentence about embedding relies. test/builds.py compares the choice of files with the go command's on every platform, test/cgo_builds.py does so with CGO_ENABLED set and unset, test/random_tags.py does for 600 spellings of GOFLAGS and `--tags`, and test/imports.py compares the audited copy of a package with the one that the feed runs.
 - **That the account of `encoding/json` is right.** test/against_go.py audits 1,500 random types, and compares the report with what the real encoder writes for them, five fields deep: each key with its origin and chain, each lost and hidden field, and each place to review.
-- **Which reviews depend on C.** test/against_cgo.py runs the real encoder on 2,000 random feeds with three C headers, and expects those that can be signed off to come out as the report says with each.
+- **Which reviews depend on C.** test/against_cgo.py runs the real encoder on 2,000 random feeds with three C headers, and expects those that can be signed off to come out as the report says with each. test/lookalikes.py tries aliases for C's types in each kind of type argument.
 - **Reading the approved lists:** reading each file that's given, and splitting its lines into keys, pins and sign-offs.
 - **That every listed type is audited,** against its own part of the list. The proofs show only that there are as many audits as types.
 - **The lists' order:** that the report follows it, and that it doesn't change which spelling of a type is found first, and so a review's status. test/random_lists.py audits 60 random sets of lists in every order, and compares their statuses and exit codes.

@@ -24,8 +24,9 @@ pub data GoType {
   // For a named type, its own declaration and those in its type arguments. Other types have none.
   declarations: List<DeclarationId>,
 
-  // Whether it's a named type with "invalid type" in place of a part of its name. go/types forgets
-  // all of a part that mentions C, so `declarations` may lack some of the types written there.
+  // Whether it's a named type with "invalid type" in place of a part of its name, or an alias for
+  // such a part. go/types forgets all of a part that mentions C, and takes any two for the same. So
+  // `declarations` may lack some of the types written there.
   has_invalid_part: Bool = false,
 
   // It's filled in only for a type with encoders, since no other can be signed off.

@@ -101,9 +101,9 @@ fn invalid_parts(name: Str) -> List<Bool> {
 }
 
 test "an invalid part is found wherever it is in a type's arguments" {
-  expect invalid_parts("InvalidParts") == List.filled(10, true)
+  expect invalid_parts("InvalidParts") == List.filled(11, true)
 }
 
-test "neither a tag's words nor a Go name for one of C's types is an invalid part" {
+test "a tag's words, a type that's defined by one of C's and a union aren't invalid parts" {
   expect invalid_parts("ValidParts") == [false, false, false]
 }

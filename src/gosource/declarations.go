@@ -128,10 +128,18 @@ func NamesInType(t types.Type) []*types.TypeName {
 	return names
 }
 
-// HasInvalidPart says whether t is spelled with "invalid type" in place of some part. Searching its
-// name for those words would also find them in a tag, or in a field such as `invalid types.Flag`.
+// HasInvalidPart says whether t is spelled with "invalid type" in place of some part, or with an
+// alias that is. Searching its name for those words would also find them in a tag, or in a field
+// such as `invalid types.Flag`.
 func HasInvalidPart(t types.Type) bool {
-	return slices.Contains(partsOf(t), types.Type(types.Typ[types.Invalid]))
+	parts, isOpened := partsOf(t), map[*types.Alias]bool{}
+	for at := 0; at < len(parts); at++ {
+		if alias, ok := parts[at].(*types.Alias); ok && !isOpened[alias] {
+			isOpened[alias] = true
+			parts = append(parts, partsOf(alias.Rhs())...)
+		}
+	}
+	return slices.Contains(parts, invalid)
 }
 
 // partsOf returns t, and each type that's written when t is spelled out.
@@ -166,6 +174,10 @@ func partsOf(t types.Type) []types.Type {
 		}
 		for method := range t.ExplicitMethods() {
 			add(method.Type())
+		}
+	case *types.Union:
+		for term := range t.Terms() {
+			add(term.Type())
 		}
 	default:
 		panic(fmt.Sprintf("no value has the type %s", t))

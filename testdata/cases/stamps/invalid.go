@@ -18,6 +18,7 @@ type InvalidParts struct {
 	Embedded  box.Box[interface{ C.getter }]
 	Nested    box.Box[*box.Box[[2]C.int]]
 	Aliased   box.Box[Many[[]C.int]]
+	Hidden    box.Box[[3]Count]
 }
 
 type Count = C.int
@@ -26,6 +27,9 @@ type ValidParts struct {
 	Tagged box.Box[struct {
 		N int "invalid type"
 	}]
-	Named   box.Box[[]FromC]
-	Aliased box.Box[[3]Count]
+	Named box.Box[[]FromC]
+	Union box.Box[interface {
+		int | any
+		Put()
+	}]
 }
