@@ -1,6 +1,6 @@
 #!/usr/bin/env python3
 """Audits with a GOROOT whose src is a link, as it is in Debian's and Ubuntu's packages of Go."""
-import os, re, shlex
+import os, re, shlex, shutil
 from audits import check, check_refused, run, write
 
 CLOCK = """\
@@ -38,3 +38,25 @@ def audit_as_advised(go_root):
 usual = audit("plain")
 assert "covers clock/clock.go, vendor/example.com/zones/zones.go\n" in usual.stdout, usual
 check(audit_as_advised("lib/go-1.26"), usual.returncode, usual.stdout)
+
+# The report is the same however the link is written, and however GOROOT is named.
+os.symlink("share/go-1.26/src", "hop")
+for at, target in enumerate(["../share/go-1.26/src/", os.path.abspath("share/go-1.26/src"), "../hop", "inside"]):
+    go_root = f"go {at}"
+    write({"VERSION": "go1.26.0\n"}, go_root)
+    shutil.copytree("plain/src", f"{go_root}/inside")
+    os.symlink(target, f"{go_root}/src")
+    os.symlink(go_root, f"link{at}")
+    for spelling in [go_root, f"{go_root}/", os.path.abspath(go_root), f"link{at}"]:
+        check(audit_as_advised(spelling), usual.returncode, usual.stdout)
+
+# Nothing else can be read, even beside the link's target, or by way of another link in it.
+write({"share/go-1.26/secret.go": "package m\ntype Secret struct{}\n"})
+for link in ["site/secret.go", "share/go-1.26/src/clock/secret.go"]:
+    os.symlink(os.path.abspath("share/go-1.26/secret.go"), link)
+    check_refused(audit_as_advised("lib/go-1.26"), "secret.go: permission denied")
+    os.remove(link)
+
+# A module that imports no standard package needs nothing from there.
+write({"site/permit.go": "package m\ntype Permit struct{}\n"})
+assert audit("lib/go-1.26").returncode == 0
