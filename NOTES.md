@@ -61,6 +61,7 @@
 - A declaration that can't be checked without C stops the audit.
 - If CGO_ENABLED isn't exactly 0 or 1, a loaded package whose Go files differ with cgo and without stops the audit, on any platform, and the message names one such file. A file that imports "C" counts. Test files, C files and standard packages don't.
 - Standard packages are always read as they are without cgo, since they have the same API that way.
+- The standard library is always read from `--goroot`'s src. `--goroot-src` only lets the audit follow a link there, so it names the link or its target. Any other folder, apart from GOROOT itself, stops the audit. Without it, a link that can't be followed stops only an audit that needs a standard package.
 - A workspace that needs another module stops the audit.
 - A GOOS and GOARCH that Go can't build for stop the audit. So do `-overlay` or `-modfile` in GOFLAGS, `jsonv2` in GOEXPERIMENT, and a `--goroot` with no VERSION file. The spelling of tags, experiments and processor levels isn't checked.
 - `--tags` takes the place of any tags in GOFLAGS. If it's repeated, each list is split by itself and they add up, where the go command keeps only the last.

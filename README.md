@@ -31,6 +31,10 @@ That prints:
 
 The first argument is the folder that has go.mod. If the module imports other modules, run `go mod vendor` there before each audit, since the module cache isn't read. The audit stops if the vendored versions aren't those in go.mod, but it can't tell that a replaced module's folder has been edited since.
 
+If GOROOT's `src` is a link to somewhere else, the sandbox may not follow it, and the audit stops and says so. Name it too, which lets the audit read where it leads, and changes nothing in the report:
+
+    tmp/main . approved.txt --goroot "$(go env GOROOT)" --goroot-src "$(go env GOROOT)/src"
+
 One run audits one build, so give it the `--goroot`, the `--tags a,b` and the environment that the feed is built with. It reads GOOS, GOARCH, CGO_ENABLED, GOFLAGS, GOEXPERIMENT and the processor's level, such as GOAMD64. It can't read what `go env -w` saved, so export those settings. GOFLAGS and each `--tags` are split as Go splits them, so in `-tags="prod"` the quotes are part of the tag. The audit stops if Go can't split one.
 
 If CGO_ENABLED isn't 0 or 1, Go decides by looking for a C compiler. The audit doesn't guess: where that decides whether a file outside the standard library is read, it stops and names the file. Set CGO_ENABLED to what `go env CGO_ENABLED` prints where the feed is built.

@@ -10,8 +10,14 @@ pub data Case { graph: Graph, root: TypeId }
 
 pub fn load(folder: Str, name: Str, build_tags: [Text] = []) -> Case {
   names = [TypeName { import_path: "cases/{folder}", name }]
-  go_root = grants.readable("testdata/goroot")
-  loaded = Loader.load(grants.readable("testdata/cases"), go_root, build_tags, true, names)
+  loaded = Loader.load(
+    grants.readable("testdata/cases"),
+    grants.readable("testdata/goroot"),
+    grants.readable("testdata/goroot"),
+    build_tags,
+    true,
+    names,
+  )
   Case { graph: loaded.graph, root: loaded.roots[0] }
 }
 

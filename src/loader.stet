@@ -16,8 +16,9 @@ pub port Loader {
   load(
     module_folder: grants.Readable,
     go_root: grants.Readable,
-    tag_lists: [Text],  // Each is written as for `go build -tags`.
-    has_cgo: Bool?,     // If it isn't known, loading fails wherever that matters.
+    go_source: grants.Readable,  // Where go_root's src leads if it's a link, or else go_root.
+    tag_lists: [Text],           // Each is written as for `go build -tags`.
+    has_cgo: Bool?,              // If it isn't known, loading fails wherever that matters.
     names: [TypeName],
   ) readonly -> Loaded fails glue.LibraryError
     guarded claim if succeeds { result.roots.size == names.size }

@@ -1,4 +1,4 @@
-// fieldaudit MODULE APPROVED --goroot DIR [--tags LIST] [--also FILE]
+// fieldaudit MODULE APPROVED --goroot DIR [--goroot-src DIR] [--tags LIST] [--also FILE]
 import cli
 import grants
 import io
@@ -17,6 +17,7 @@ data Options {
   module_folder: cli.File,  // the folder that has go.mod
   approved: cli.File,       // a file of published types, each with its approved keys indented below
   goroot: cli.File,         // where Go is installed, as `go env GOROOT` prints it
+  goroot_src: cli.File?,    // GOROOT's src folder, if that's a link, so that it may be followed
   tags: List<Text>,         // the build tags that the feed is built with, separated by commas
   also: List<cli.File>,     // another approved list, which is read after those before it
 }
@@ -25,6 +26,7 @@ Options is cli.Cli {
   module_folder as "MODULE"
   approved as "APPROVED"
   goroot as "--goroot DIR"
+  goroot_src as "--goroot-src DIR"
   tags as "--tags LIST"
   also as "--also FILE"
 }
@@ -50,9 +52,12 @@ fn has_cgo() -> Bool? {
 }
 
 fn load_types(options: Options, names: [TypeName]) -> Loaded {
+  // The sandbox's folders are fixed before main starts, so a path inside --goroot can't be granted.
+  go_source = if options.goroot_src is some(folder) { folder.path() } else { options.goroot.path() }
   Loader.load(
     grants.readable(options.module_folder.path()),
     grants.readable(options.goroot.path()),
+    grants.readable(go_source),
     options.tags,
     has_cgo(),
     names,

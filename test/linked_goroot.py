@@ -57,6 +57,12 @@ for link in ["site/secret.go", "share/go-1.26/src/clock/secret.go"]:
     check_refused(audit_as_advised("lib/go-1.26"), "secret.go: permission denied")
     os.remove(link)
 
+# The option may name the link's target, but no other folder.
+check(audit("lib/go-1.26", "--goroot-src", "share/go-1.26/src"), usual.returncode, usual.stdout)
+check(audit("plain", "--goroot-src", "plain/src"), usual.returncode, usual.stdout)
+for other in ["share/go-1.26", "plain/src", "missing", "."]:
+    check_refused(audit("lib/go-1.26", "--goroot-src", other), "--goroot-src has to be lib/go-1.26/src")
+
 # A module that imports no standard package needs nothing from there.
 write({"site/permit.go": "package m\ntype Permit struct{}\n"})
 assert audit("lib/go-1.26").returncode == 0

@@ -32,8 +32,9 @@ type Module struct {
 	isCgoKnown bool
 	// A package is nil here while it's being checked.
 	packages map[string]*types.Package
-	// Why the vendor folder can't be relied on. That only matters if a package is needed from it.
-	vendorError error
+	// Why the standard library or the vendor folder can't be used. That only matters if a package is
+	// needed from it.
+	standardError, vendorError error
 	// Says, by a method's name, whether NamesInBody will be asked about it.
 	needsBody func(method string) bool
 	// These are noted as each package is read.
@@ -56,21 +57,41 @@ func Open(folder string, given Build, needsBody func(string) bool) (*Module, err
 	if err != nil {
 		return nil, err
 	}
+	standard := filepath.Join(given.GoRoot, "src")
+	if !isSameFolder(given.GoSource, given.GoRoot) && !isSameFolder(given.GoSource, standard) {
+		return nil, fmt.Errorf("--goroot-src has to be %s, or where that leads", standard)
+	}
 	return &Module{
-		path:        mod.path,
-		folder:      folder,
-		standard:    filepath.Join(given.GoRoot, "src"),
-		files:       token.NewFileSet(),
-		context:     context,
-		isCgoKnown:  given.HasCgo != nil,
-		packages:    map[string]*types.Package{"unsafe": types.Unsafe},
-		vendorError: checkVendor(folder, mod, flags),
-		needsBody:   needsBody,
+		path:          mod.path,
+		folder:        folder,
+		standard:      standard,
+		files:         token.NewFileSet(),
+		context:       context,
+		isCgoKnown:    given.HasCgo != nil,
+		packages:      map[string]*types.Package{"unsafe": types.Unsafe},
+		standardError: checkLink(standard),
+		vendorError:   checkVendor(folder, mod, flags),
+		needsBody:     needsBody,
 
 		sources:      map[*token.File]*File{},
 		declarations: map[*types.TypeName]declaration{},
 		bodies:       map[token.Pos]body{},
 	}, nil
+}
+
+func isSameFolder(a, b string) bool {
+	first, _ := os.Stat(a)
+	second, _ := os.Stat(b)
+	return a == b || os.SameFile(first, second)
+}
+
+// checkLink fails if the standard library is behind a link that the sandbox won't follow.
+func checkLink(standard string) error {
+	_, notLink := os.Readlink(standard)
+	if _, err := os.ReadDir(standard); notLink == nil && errors.Is(err, fs.ErrPermission) {
+		return fmt.Errorf("GOROOT's src is a link, so add --goroot-src %q", standard)
+	}
+	return nil
 }
 
 // Lookup finds a type by its name in a package. The name may have type arguments.
@@ -179,6 +200,8 @@ func (m *Module) locate(importPath string) (location, error) {
 	switch {
 	case len(found) == 0:
 		return location{}, fmt.Errorf("%s isn't in the module, its vendor folder or GOROOT", importPath)
+	case found[0].root == m.standard && m.standardError != nil:
+		return location{}, m.standardError
 	case len(found) > 1:
 		return location{}, fmt.Errorf(
 			"%s is in both %s and %s", importPath, found[0].folder(), found[1].folder())

@@ -32,6 +32,7 @@ var platforms = map[string]string{
 // A Build has the settings that don't come from this process's environment.
 type Build struct {
 	GoRoot   string
+	GoSource string   // A folder that the sandbox may read, which is GoRoot or where its src leads.
 	TagLists []string // Each is written as for `go build -tags`.
 	HasCgo   *bool    // It's nil if the go command would decide, by looking for a C compiler.
 }
