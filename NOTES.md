@@ -1,7 +1,7 @@
 # Notes
 
 ## Open questions about the spec
-- Should a bare key in one list approve a key that another list pins? The ticket says that a key is approved if any list approves it, but rule 7 says that a pinned key needs a pin to match. They clash only where no pin matches, and there rule 7 wins: the key is UNAPPROVED, with its pins. To approve it, pin it in either list.
+- Should standard packages follow CGO_ENABLED=1? Rule 13 says that the audit reads the files that the build's settings choose, but the ticket exempts standard packages from asking for it. They're read as they are without cgo, whatever it says, since they have the same API that way.
 
 ## Rules that must always hold
 1. Every key that my feed can show is listed with the field that it comes from, or lies under something that's marked for review.
@@ -18,13 +18,14 @@
 12. A new field in a type that a covered encoding method names, outside the standard library, makes the review due again.
 13. Given the build's tags and CGO_ENABLED, the audit reads the files that they choose.
 14. No sign-off clears a review whose keys or method C could change.
+15. A pin in any list outranks a bare key in another. To approve a key that one list pins, some list has to have a pin that matches.
 
 ## Other rules that a user would notice
 - The approved lists name the published types, so a feed whose type isn't on any of them isn't audited.
 - The lists are the usual one and then each `--also`, as they're given. "The list's order" below runs through them all, and what they repeat is printed once, where it first comes. That goes for the sections too.
 - Each file starts afresh, so a key before its first type is refused. The first file that has a mistake or can't be read stops the audit, and the message names it.
 - Lists share a published type if they spell it alike. Two spellings, such as an alias and its type, get a section each, with their own approvals.
-- A key that's bare in one list and pinned in another is a pinned key, and isn't refused.
+- A key that's bare in one list and pinned in another isn't refused.
 - The encoder is Go's `encoding/json`, and not `encoding/json/v2` or a third party's.
 - Reviews that are still due, with no unapproved key, exit with 3.
 - Lost fields, hidden fields, unused approvals and unused sign-offs are listed, but don't change the exit code.
@@ -60,7 +61,6 @@
 - A syntax error, a type error outside a function's body or a missing import stops the audit, if it's in a published type's package or in any that it imports. Test files aren't read.
 - A declaration that can't be checked without C stops the audit.
 - If CGO_ENABLED isn't exactly 0 or 1, a loaded package whose Go files differ with cgo and without stops the audit, on any platform, and the message names one such file. A file that imports "C" counts. Test files, C files and standard packages don't.
-- Standard packages are always read as they are without cgo, since they have the same API that way.
 - The standard library is always read from `--goroot`'s src. `--goroot-src` only lets the audit follow a link there, so it names the link or its target. Any other folder, apart from GOROOT itself, stops the audit. Without it, a link that can't be followed stops only an audit that needs a standard package.
 - A workspace that needs another module stops the audit.
 - A GOOS and GOARCH that Go can't build for stop the audit. So do `-overlay` or `-modfile` in GOFLAGS, `jsonv2` in GOEXPERIMENT, and a `--goroot` with no VERSION file. The spelling of tags, experiments and processor levels isn't checked.

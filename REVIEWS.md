@@ -1,4 +1,5 @@
 # Reviews
+Bugs 1, 2, 3, 7, 8 and 9 have since been fixed, and so has the panic in 11. Bugs 4, 5, 6, 10 and the rest of 11 are open. The owner has answered the questions: a stamp covers the types in a method's body, an alias of a C type bars sign-off, and the rest stay as built.
 
 ## 2027-01-08, at fdec2d5, with Go 1.26
 I ran the built program, and compared doubtful answers with what `go run` prints from `json.Marshal`.
