@@ -98,7 +98,7 @@ func (b *graphBuilder) addTypeAs(t types.Type, isEmbedded bool) Int {
 		b.graph.Types[id].UpToC = UpToC{
 			JSONMethod: b.module.MayHideMember(t, "MarshalJSON"),
 			TextMethod: b.module.MayHideMember(t, "MarshalText"),
-			Fields:     gosource.HasUnknownMembers(t) || shape == ShapeOpaque{OpacityFromC},
+			Fields:     b.module.HasUnknownMembers(t) || shape == ShapeOpaque{OpacityFromC},
 			IsString:   b.module.MayBeCString(t),
 		}
 	}
@@ -213,7 +213,7 @@ func (b *graphBuilder) unknownEncodersOf(t types.Type) []Encoder {
 		field := parent.Field(i)
 		_, isUnnamed := jsonTag(parent.Tag(i)).(TagUnnamed)
 		isLifted := isUnnamed && !types.IsInterface(field.Type())
-		if field.Embedded() && !isLifted && gosource.HasUnknownMembers(field.Type()) {
+		if field.Embedded() && !isLifted && b.module.HasUnknownMembers(field.Type()) {
 			encoders = append(encoders, Encoder{
 				Receiver: field.Name(), Position: b.module.Position(field), Called: CalledUnknown,
 			})

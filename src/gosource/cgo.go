@@ -11,13 +11,17 @@ import (
 var invalid = types.Type(types.Typ[types.Invalid])
 
 // HasUnknownMembers says whether t comes from C, or embeds such a type at any depth.
-func HasUnknownMembers(t types.Type) bool {
-	return slices.ContainsFunc(slices.Concat(embeddedByDepth(t)...), isUnknown)
+func (m *Module) HasUnknownMembers(t types.Type) bool {
+	return m.importsC && slices.ContainsFunc(slices.Concat(embeddedByDepth(t)...), isUnknown)
 }
 
 // MayHideMember says whether t may get a method or a field of this name that go/types can't see,
 // from a place that's no deeper than any that it can see.
 func (m *Module) MayHideMember(t types.Type, name string) bool {
+	if !m.HasUnknownMembers(t) {
+		return false
+	}
+
 	// A declared type has only its own methods, unless it's a struct that embeds something.
 	if named, ok := t.(*types.Named); ok && t.Underlying() == invalid {
 		if len(embeddedFields(m.outlineOf(named))) == 0 {

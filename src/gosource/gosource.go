@@ -41,6 +41,7 @@ type Module struct {
 	sources      map[*token.File]*File
 	declarations map[*types.TypeName]declaration
 	bodies       map[token.Pos]body // By the position of the method's name.
+	importsC     bool               // If no package does, no type need be searched for one from C.
 }
 
 // Open reads the go.mod in folder.
@@ -245,6 +246,7 @@ func (m *Module) chooseFiles(source location) ([]string, error) {
 	}
 	listing, err := context.ImportDir(source.folder(), 0)
 	names := slices.Concat(listing.GoFiles, listing.CgoFiles)
+	m.importsC = m.importsC || len(listing.CgoFiles) > 0
 	if m.isCgoKnown || source.root == m.standard || !slices.Contains(listing.AllTags, "cgo") {
 		return names, err
 	}
