@@ -123,19 +123,22 @@ check_refused(audit(SIGNED + PERMIT, {"missing.txt": None}), "missing.txt")
 check_refused(audit(SIGNED, {"extra.txt": "# Nothing yet\n"}), "names no type")
 
 # No list can sign off a type with an invalid part, even with the stamp that it used to have.
-check(audit("""\
+PAIRS = """\
 m.Permit
   Pairs
   Item
 reviewed m.Box[[]invalid type] = 12132f253887edf8
 reviewed m.Box[m.Item] = 24282562a4dddfb5
-""", {}, site={
+"""
+WITH_C = {
     "permit.go": 'package m\nimport "C"\n'
         + struct("Permit", "Pairs Box[[]Pair[C.int, Item]]", "Item Box[Item]"),
     "box.go": f"package m\ntype Box[T any] struct{{ value T }}\nfunc (Box[T]) {METHOD}"
         + struct("Pair[A, B any]", "A A", "B B"),
     "item.go": "package m\ntype Item struct{ Name string }\n",
-}, CGO_ENABLED="1"), 3, """\
+}
+check_refused(audit(PAIRS, {}, site=WITH_C), "CGO_ENABLED", "permit.go")
+check(audit(PAIRS, {}, site=WITH_C, CGO_ENABLED="1"), 3, """\
 m.Permit
   approved  Pairs  Permit.Pairs (permit.go:4)
   approved  Item   Permit.Item (permit.go:5)
