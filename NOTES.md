@@ -1,6 +1,7 @@
 # Notes
 
 ## Open questions about the spec
+- Does rule 14 bar a method that's sure to be called, but marshals a C struct itself? A new field in the C header would change its keys. For now it can be signed off, as `type Level C.int` with its own method can, since C can't change which method writes the value.
 - Should standard packages follow CGO_ENABLED=1? Rule 13 says that the audit reads the files that the build's settings choose, but the ticket exempts standard packages from asking for it. They're read as they are without cgo, whatever it says, since they have the same API that way.
 
 ## Rules that must always hold

@@ -94,13 +94,13 @@ The type's REVIEW rows stay, but they end with `signed off`, and no longer keep 
 - Spell the type exactly as the report does, which is with its package's name and not its import path.
 - If your builds differ, give a type several lines. Any one match signs it off.
 - Only a named type's review can be signed off. One whose details say that it's an interface, can't be encoded, or comes from or depends on C can't be, and stays due.
-- A review depends on C wherever C could change which method or fields write the value, as an embedded `Box[C.int]` may cancel or outrank a MarshalText. An ordinary field of `type Level C.int`, with a method of its own, doesn't.
 - Nor can a type whose name is printed with "invalid type" in place of some part, as `Box[[]Pair[C.int, Item]]` is, or has an alias for such a part, as `Box[[]Count]` does after `type Count = C.int`. Its review has no lines about covered files or signing off.
+- A review depends on C wherever C could change which method or fields write the value, as an embedded `Box[C.int]` may cancel or outrank a MarshalText. An ordinary field of `type Level C.int`, with a method of its own, doesn't.
 - A listed type with no row that could be signed off is shown as `unused sign-off: TYPE`, which doesn't change the exit code. A line with no type, no `=` or a malformed stamp is refused.
 
 A stamp covers the files of this build that declare the type, its type arguments, and every type that its declaration names, to any depth, including aliases and the types of unexported and skipped fields. It also covers the files that declare an encoding method of any of those. A type that's written in such a method's body counts as if the declaration named it, unless it's a standard one, such as `bytes.Buffer`. So does a name there that may or may not be a type.
 
-A stamp is the start of the SHA-256 of a list of their hashes, ordered by name and then by hash, so you can check one:
+A stamp is the start of the SHA-256 of a list of those files' hashes, ordered by name and then by hash, so you can check one:
 
     cd "$(go env GOROOT)/src"
     sha256sum time/time.go time/zoneinfo.go | sha256sum | cut -c -16
@@ -110,7 +110,7 @@ A stamp is the start of the SHA-256 of a list of their hashes, ordered by name a
 - A type that only those name, even if they're in the method's file. `json.Marshal(p.record())` doesn't cover Record, but `var r Record = p.record()` does.
 - What a value holds at run time, such as what's in an interface or a map inside the type. go/types also takes `Box[interface{ Getter[C.int] }]` for `Box[any]`, if it finds that first.
 - Where the type is used. A sign-off covers every use, including one that's added later, so pin the keys that hold it.
-- C's declarations, where a method of your own writes a value from C.
+- C's declarations, where a method of your own writes a value from C. If it marshals a C struct, a new field there reaches the feed unnoticed.
 
 Any edit to a covered file changes the stamp, even to a comment or its line endings. So upgrading Go may make the review of a `time.Time` due again.
 
@@ -155,7 +155,7 @@ Below, "the list" is all of the approved lists, combined. An *opaque* type is an
 - **The list hides nothing.** Whatever it pins, approves or signs off, a published type has the same keys, chains, lost and hidden fields, and reviews.
 - **Lines add up.** Once a line has been split into its parts, it approves or signs off just what it says, and voids no earlier pin. A key is then refused exactly when its pin is empty, or it would be both pinned and bare in one file. A sign-off is refused exactly when its type is empty, or its stamp isn't 16 lowercase hex digits.
 - **Lists add up.** Whatever their order, the combined list has just the types, keys, pins and stamps that some list has, and has each type once. A key is pinned there exactly when some list pins it. Combining is refused exactly when no list names a type.
-- **Sign-offs.** A review is signed off exactly when it's one that can be, and the list has its type's name with today's stamp. It can be if its type is a named one with no invalid part, and its reasons don't say that it's opaque or depends on C. Since those reasons are only tested, it isn't proved that an interface or a type from C stays due. But a value that comes from C, or embeds such a type, can be signed off only where a method is sure to be called, and never as an embedded type. A sign-off is unused exactly when its type has no review that can be signed off.
+- **Sign-offs.** A review is signed off exactly when it's one that can be, and the list has its type's name with today's stamp. It can be if its type is a named one with no invalid part, and its reasons don't say that it's opaque or depends on C. Since those reasons are only tested, it isn't proved that an interface or a type from C stays due. But if the Go code finds that a type comes from C or embeds one that does, then its review as a value can be signed off only where a method is sure to be called, and its review as an embedded type never can. A sign-off is unused exactly when its type has no review that can be signed off.
 - **Covered files.** A stamp covers exactly the files that declare the type, its type arguments, the types that those declarations and their encoding methods name, to any depth, and the encoding methods of any of them. Finding those names, leaving out the standard ones in a body, and that the stamp changes with its files are only tested.
 - **The verdict.** An audit fails exactly when a key is unapproved, and passes exactly when none is and every review is signed off. The summary begins with FAILED or PASSED in just those cases.
 - **The exit code.** It's 0 for a pass, 1 for a failure, and 3 if only reviews are due. It's 2, with no verdict, if a list couldn't be read or parsed, the Go code reported an error, or a write of the report failed.
@@ -163,7 +163,7 @@ Below, "the list" is all of the approved lists, combined. An *opaque* type is an
 ## What's only tested
 - **All of the Go code:** choosing a build's files, refusing source that has errors, and reading types, tags, methods, positions, invalid parts, the names in each declaration and method, and the files' hashes. That includes giving each field an id of its own, on which the last sentence about embedding relies. test/builds.py compares the choice of files with the go command's on every platform, test/cgo_builds.py does so with CGO_ENABLED set and unset, test/random_tags.py does for 600 spellings of GOFLAGS and `--tags`, and test/imports.py compares the audited copy of a package with the one that the feed runs.
 - **That the account of `encoding/json` is right.** test/against_go.py audits 1,500 random types, and compares the report with what the real encoder writes for them, five fields deep: each key with its origin and chain, each lost and hidden field, and each place to review.
-- **Which reviews depend on C.** test/against_cgo.py runs the real encoder on 2,000 random feeds with three C headers, and expects those that can be signed off to come out as the report says with each. test/lookalikes.py tries aliases for C's types in each kind of type argument.
+- **Which reviews depend on C,** beyond that one sentence about sign-offs. test/against_cgo.py runs the real encoder on over 1,900 random feeds with three C headers, and expects those that can be signed off to come out as the report says with each. test/lookalikes.py tries aliases for C's types in each kind of type argument.
 - **Reading the approved lists:** reading each file that's given, and splitting its lines into keys, pins and sign-offs.
 - **That every listed type is audited,** against its own part of the list. The proofs show only that there are as many audits as types.
 - **The lists' order:** that the report follows it, and that it doesn't change which spelling of a type is found first, and so a review's status. test/random_lists.py audits 60 random sets of lists in every order, and compares their statuses and exit codes.
