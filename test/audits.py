@@ -33,3 +33,8 @@ def check(result, exit_code, report):
 def check_refused(result, *parts):
     assert (result.returncode, result.stdout) == (2, ""), result
     assert all(part in result.stderr for part in parts), result
+
+
+def case(function):
+    """Runs a function where it's defined, so that a check that fails has a name in the traceback."""
+    function()
