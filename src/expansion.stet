@@ -40,7 +40,8 @@ pub data Place {
 fn Place.is_encoded_by_method(self, graph: Graph) -> Bool {
   claim result == calls_method(graph, self)
 
-  graph.go_type(@type_id).encoders.any(encoder => encoder.is_sure_to_be_called(@is_addressable))
+  go_type = graph.go_type(@type_id)
+  go_type.encoders.any(encoder => go_type.is_sure_to_call(encoder, @is_addressable))
 }
 
 // Whether every key here is one that `outer` has too. A value with no address can have more, as it

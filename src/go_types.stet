@@ -29,16 +29,21 @@ pub data GoType {
   // `declarations` may lack some of the types written there.
   has_invalid_part: Bool = false,
 
-  // It's filled in only for a type with encoders, since no other can be signed off.
+  // It's filled in only for a type that has an encoding method or may get one, since no other could
+  // be signed off.
   up_to_c: UpToC = UpToC {},
 }
 
-// What C could change about a type.
+// What C could change about a type. go/types gives up on any type that mentions C, even Box[C.int],
+// so it can't see the fields and methods that one has.
 pub data UpToC {
-  json_method: Bool = false,  // Which MarshalJSON it has, if any.
-  text_method: Bool = false,  // Which MarshalText it has, if any.
-  fields: Bool = false,       // It comes from C, or embeds such a type at any depth.
-  is_string: Bool = false,    // If it is one, then as a map's key it's written without its method.
+  methods: List<Text> = [],  // The encoding methods that C could add, cancel or outrank.
+  fields: Bool = false,      // It comes from C, or embeds such a type at any depth.
+  is_string: Bool = false,   // If it is one, then as a map's key it's written without its method.
+
+  // The embedded fields that may bring it an encoding method from C. A struct whose fields are
+  // lifted isn't among them, since it gets a review of its own.
+  method_sources: List<FieldId> = [],
 }
 
 // Built-in types don't count.
@@ -56,21 +61,19 @@ pub data SourceFile { name: Text, sha256: Text }
 // is that field's type.
 pub data Encoder { method: Text, receiver: Text, position: Text, called: Called, is_promoted: Bool }
 
-pub fn Encoder.is_sure_to_be_called(self, is_addressable: Bool) -> Bool {
-  match @called {
-    :always => true
-    :if_addressable => is_addressable
-    :not_at_all | :unless_hidden | :unknown => false
-  }
-}
-
-// When encoding/json calls a method in place of encoding the value itself.
+// When encoding/json calls a method in place of encoding the value itself, leaving C aside.
 pub type Called =
   | always
   | if_addressable  // It has a pointer receiver.
   | not_at_all      // It has the wrong signature, or only encoding/json/v2 knows it.
-  | unless_hidden   // It's promoted, and a member of a type from C may cancel or outrank it.
-  | unknown         // A type from C may hide one. `receiver` names the embedded field.
+
+pub fn GoType.is_sure_to_call(self, encoder: Encoder, is_addressable: Bool) -> Bool {
+  not @up_to_c.methods.has(encoder.method) and match encoder.called {
+    :always => true
+    :if_addressable => is_addressable
+    :not_at_all => false
+  }
+}
 
 pub type Shape =
   | scalar

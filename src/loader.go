@@ -94,14 +94,7 @@ func (b *graphBuilder) addTypeAs(t types.Type, isEmbedded bool) Int {
 	b.graph.Types = append(b.graph.Types, GoType{Name: nameOf(t), Encoders: b.encodersOf(t)})
 	shape := b.shapeOf(t, isEmbedded)
 	b.graph.Types[id].Shape = shape
-	if len(b.graph.Types[id].Encoders) > 0 {
-		b.graph.Types[id].UpToC = UpToC{
-			JSONMethod: b.module.MayHideMember(t, "MarshalJSON"),
-			TextMethod: b.module.MayHideMember(t, "MarshalText"),
-			Fields:     b.module.HasUnknownMembers(t) || shape == ShapeOpaque{OpacityFromC},
-			IsString:   b.module.MayBeCString(t),
-		}
-	}
+	b.graph.Types[id].UpToC = b.upToC(t, b.graph.Types[id])
 	if _, isNamed := t.(*types.Named); isNamed {
 		b.graph.Types[id].Declarations = b.addDeclarations(gosource.NamesInType(t))
 		b.graph.Types[id].HasInvalidPart = gosource.HasInvalidPart(t)
@@ -187,8 +180,6 @@ func (b *graphBuilder) encodersOf(t types.Type) []Encoder {
 		}
 		if wanted.isV2Only || !isMarshaler(method) {
 			called = CalledNotAtAll
-		} else if b.module.MayHideMember(t, wanted.name) {
-			called = CalledUnlessHidden
 		}
 		encoders = append(encoders, Encoder{
 			Method:     wanted.name,
@@ -198,28 +189,40 @@ func (b *graphBuilder) encodersOf(t types.Type) []Encoder {
 			IsPromoted: isPromoted(t, wanted.name),
 		})
 	}
-	return append(encoders, b.unknownEncodersOf(t)...)
+	return encoders
 }
 
-// unknownEncodersOf stands in for the methods that go/types can't see, as it gives up on any type
-// that mentions C, even Box[C.int]. A struct that's lifted needs none, since it's marked itself.
-func (b *graphBuilder) unknownEncodersOf(t types.Type) []Encoder {
-	parent, isStruct := t.Underlying().(*types.Struct)
-	if !isStruct {
-		return nil
+// upToC needs the shape and the encoders that were found for t.
+func (b *graphBuilder) upToC(t types.Type, found GoType) UpToC {
+	sources := b.methodSourcesOf(t, found.Shape)
+	if len(found.Encoders) == 0 && len(sources) == 0 {
+		return UpToC{}
 	}
-	var encoders []Encoder
-	for i := range parent.NumFields() {
-		field := parent.Field(i)
-		_, isUnnamed := jsonTag(parent.Tag(i)).(TagUnnamed)
-		isLifted := isUnnamed && !types.IsInterface(field.Type())
-		if field.Embedded() && !isLifted && b.module.HasUnknownMembers(field.Type()) {
-			encoders = append(encoders, Encoder{
-				Receiver: field.Name(), Position: b.module.Position(field), Called: CalledUnknown,
-			})
+	var methods []string
+	for _, method := range encodingMethods {
+		if !method.isV2Only && b.module.MayHideMember(t, method.name) {
+			methods = append(methods, method.name)
 		}
 	}
-	return encoders
+	return UpToC{
+		Methods:       methods,
+		Fields:        b.module.HasUnknownMembers(t) || found.Shape == ShapeOpaque{OpacityFromC},
+		IsString:      b.module.MayBeCString(t),
+		MethodSources: sources,
+	}
+}
+
+func (b *graphBuilder) methodSourcesOf(t types.Type, shape Shape) []Int {
+	fields, _ := shape.(ShapeStruct)
+	var sources []Int
+	for i, id := range fields.Value {
+		field := t.Underlying().(*types.Struct).Field(i)
+		isLifted := b.graph.Fields[id].Tag == TagUnnamed{} && !types.IsInterface(field.Type())
+		if field.Embedded() && !isLifted && b.module.HasUnknownMembers(field.Type()) {
+			sources = append(sources, id)
+		}
+	}
+	return sources
 }
 
 // methodOf returns a method in t's method set, which may be a promoted one, or else nil.

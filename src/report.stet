@@ -2,9 +2,9 @@
 import unicode
 import ./audit { Audit, CheckedKey, Verdict }
 import ./expansion { Dropped, Use }
-import ./go_types { Called, Encoder, FieldId, Graph, Opacity }
+import ./go_types { Called, Encoder, FieldId, GoType, Graph, Opacity }
 import ./key_paths { Step }
-import ./reviews { Review }
+import ./reviews { Obstacle, Review }
 import ./sign_offs { Ledger, Standing }
 
 // A status, a key and an explanation.
@@ -65,14 +65,14 @@ table use_prefix(used_as: Use) -> Str {
   :map_key  => "the key type "
 }
 
-table caveat(called: Called) -> Str {
-  :always or :unknown => ""
-  :if_addressable     => ", which is skipped for a value with no address"
-  :unless_hidden      => ", which a type from C may cancel or outrank"
-  :not_at_all         => ", which encoding/json doesn't call"
+table caveat(called: Called, is_up_to_c: Bool) -> Str {
+  :not_at_all     | _     => ", which encoding/json doesn't call"
+  _               | true  => ", which a type from C may cancel or outrank"
+  :if_addressable | false => ", which is skipped for a value with no address"
+  :always         | false => ""
 }
 
-table obstacle(opacity: Opacity) -> Str {
+table why_opaque(opacity: Opacity) -> Str {
   :interface   => "is an interface, so its keys depend on what it holds"
   :unsupported => "can't be encoded as JSON"
   :from_c      => "comes from C, so its fields aren't known"
@@ -80,19 +80,27 @@ table obstacle(opacity: Opacity) -> Str {
 
 fn Writer.review_rows(self, review: Review) -> List<Row> {
   place = review.place
-  name = @graph.go_type(place.type_id).name
-  subject = "{use_prefix(place.used_as)}{name}"
+  go_type = @graph.go_type(place.type_id)
+  subject = "{use_prefix(place.used_as)}{go_type.name}"
   var rows: List<Row> = [row("REVIEW", place.path, @origin(place.chain))]
-  for encoder in review.encoders { rows += encoder_rows(subject, encoder) }
-  if review.opacity is some(opacity) { rows.push(detail("{subject} {obstacle(opacity)}")) }
-  if review.depends_on_c and not review.names_obstacle() {
-    rows.push(
-      detail("{subject} depends on C, which could change the method or fields that write it")
-    )
-  }
-
-  if @ledger.standing(review) is some(standing) { rows += standing_rows(name, standing) }
+  for encoder in review.encoders { rows += encoder_rows(subject, go_type, encoder) }
+  if review.obstacle is some(obstacle) { rows += @obstacle_rows(subject, obstacle) }
+  if @ledger.standing(review) is some(standing) { rows += standing_rows(go_type.name, standing) }
   rows
+}
+
+fn Writer.obstacle_rows(self, subject: Str, obstacle: Obstacle) -> List<Row> {
+  match obstacle {
+    :opaque(opacity) => [detail("{subject} {why_opaque(opacity)}")]
+    :method_from_c(sources) => sources.map(id => {
+      field = "embedded {@graph.field(id).name} ({@graph.field(id).position})"
+      detail("{subject} may get an encoding method from {field}, which depends on C")
+    })
+    :depends_on_c => [
+      detail("{subject} depends on C, which could change the method or fields that write it"),
+    ]
+    :unnamed | :invalid_part => []
+  }
 }
 
 fn standing_rows(name: Str, standing: Standing) -> List<Row> {
@@ -103,14 +111,10 @@ fn standing_rows(name: Str, standing: Standing) -> List<Row> {
   rows
 }
 
-fn encoder_rows(subject: Str, encoder: Encoder) -> List<Row> {
-  if encoder.called is :unknown {
-    field = "embedded {encoder.receiver} ({encoder.position})"
-    return [detail("{subject} may get an encoding method from {field}, which depends on C")]
-  }
-
+fn encoder_rows(subject: Str, go_type: GoType, encoder: Encoder) -> List<Row> {
   method = "({encoder.receiver}).{encoder.method} ({encoder.position})"
-  var rows: List<Row> = [detail("{subject} has the method {method}{caveat(encoder.called)}")]
+  ending = caveat(encoder.called, is_up_to_c: go_type.up_to_c.methods.has(encoder.method))
+  var rows: List<Row> = [detail("{subject} has the method {method}{ending}")]
   if encoder.is_promoted and encoder.called is not :not_at_all {
     rows.push(detail("that method comes from an embedded field, and leaves out the other fields"))
   }

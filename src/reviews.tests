@@ -5,7 +5,7 @@ fn marked(name: Str) -> List<Text> {
   cases.Case { graph, root } = cases.load("methods", name)
   find(graph, expansion.expand(graph, root).places).map(review => {
     var reasons = review.encoders.map(encoder => "{encoder.receiver}.{encoder.method}")
-    if review.opacity is some(opacity) { reasons.push(opacity.name) }
+    if review.obstacle is some(:opaque(opacity)) { reasons.push(opacity.name) }
     "{review.place.used_as.name} at '{key_paths.text(review.place.path)}': {reasons.join(", ")}"
   })
 }

@@ -15,22 +15,11 @@ pub type Ledger {
 
 // Returns none for a review that can't be signed off.
 pub fn Ledger.standing(self, review: Review) -> read Standing? {
-  if has_obstacle(review) { return none }
+  if not review.can_be_signed_off() { return none }
   @by_type.get(review.place.type_id)
 }
 
 pub fn Ledger.clears(self, review: Review) -> Bool { @standing(review) is some(:signed_off) }
-
-fn has_obstacle(review: Review) -> Bool { review.names_obstacle() or review.depends_on_c }
-
-spec fn can_be_signed_off(graph: Graph, review: Review) -> Bool {
-  go_type = graph.types.get(Int(review.place.type_id)) else return false
-  go_type.declarations.size > 0
-    and not go_type.has_invalid_part
-    and review.opacity is none
-    and not review.depends_on_c
-    and every encoder in review.encoders { encoder.called is not :unknown }
-}
 
 spec fn name_of(graph: Graph, id: TypeId) -> Text {
   go_type = graph.types.get(Int(id)) else return ""
@@ -39,7 +28,7 @@ spec fn name_of(graph: Graph, id: TypeId) -> Text {
 
 // Whether the list signs off a review, if `today` is its type's stamp.
 pub spec fn is_signed_off(graph: Graph, listed: SignOffs, review: Review, today: Stamp) -> Bool {
-  can_be_signed_off(graph, review)
+  review.obstacle is none
     and lists_stamp(listed, name_of(graph, review.place.type_id), today.digits)
 }
 
@@ -55,12 +44,12 @@ pub fn judge(graph: Graph, audits: [Audit], listed: SignOffs) -> Ledger {
     result.unused.has(name)
       == (listed.has(name) and not any audited in audits {
         any review in audited.to_review {
-          can_be_signed_off(graph, review) and name_of(graph, review.place.type_id) == name
+          review.obstacle is none and name_of(graph, review.place.type_id) == name
         }
       })
   }
 
-  ids = types_to_stamp(graph, audits)
+  ids = types_to_stamp(audits)
   Ledger { by_type: standings(graph, ids, listed), unused: unused_names(graph, ids, listed) }
 }
 
@@ -85,23 +74,17 @@ fn unused_names(graph: Graph, ids: Set<TypeId>, listed: SignOffs) -> List<Text> 
   listed.keys().filter(name => not used.has(name))
 }
 
-fn types_to_stamp(graph: Graph, audits: [Audit]) -> Set<TypeId> {
+fn types_to_stamp(audits: [Audit]) -> Set<TypeId> {
   claim every id: TypeId {
     result.has(id) == any audited in audits {
-      any review in audited.to_review {
-        review.place.type_id == id and can_be_signed_off(graph, review)
-      }
+      any review in audited.to_review { review.place.type_id == id and review.obstacle is none }
     }
   }
 
   var ids = Set<TypeId>()
   for audited in audits {
     for review in audited.to_review {
-      id = review.place.type_id
-      go_type = graph.go_type(id)
-      if go_type.is_named() and not go_type.has_invalid_part and not has_obstacle(review) {
-        ids.add(id)
-      }
+      if review.can_be_signed_off() { ids.add(review.place.type_id) }
     }
   }
 
