@@ -3,7 +3,8 @@
 
 An argument chooses another seed.
 """
-import collections, functools, json, os, pathlib, random, re, shutil, subprocess, sys
+import collections, functools, json, pathlib, random, re, shutil, sys
+from audits import go, go_mod, run_program, sections_of, write
 
 FAMILIES, FAMILY_SIZE, DEPTH = 250, 6, 5
 rng = random.Random(int(sys.argv[1]) if len(sys.argv) > 1 else 1)
@@ -73,12 +74,8 @@ def write_module():
     fields = [field(f"F{code} string", f"x{chr(code)}y") for code in characters]
     sources["EveryTag"] = f"type EveryTag struct {{ {'; '.join(fields)} }}\n"
 
-    os.mkdir("module")  # Go ignores a go.mod that's directly in TMPDIR, where a script starts.
-    os.chdir("module")
-    shutil.copytree(pathlib.Path(__file__).parent / "probe", "probe")
-    pathlib.Path("go.mod").write_text("module random\n\ngo 1.24\n")
-    pathlib.Path("approved").write_text("".join(f"random.{name}\n" for name in sources))
-    pathlib.Path("main.go").write_text(f"""package main
+    shutil.copytree(pathlib.Path(__file__).parent / "probe", "module/probe")
+    main = f"""package main
 import "random/probe"
 type Text = string
 type Lining struct {{ D string }}
@@ -87,7 +84,8 @@ type Unnamed1 = struct {{ Lining; B string }}
 type Unnamed2 = struct {{ Lining; B Text }}
 {"".join(sources.values())}
 func main() {{ probe.Print({DEPTH}, {", ".join(f"new({name})" for name in sources)}) }}
-""", encoding="utf-8")
+"""
+    write({"go.mod": go_mod("random"), "main.go": main}, "module")
     return list(sources)
 
 
@@ -266,8 +264,8 @@ def check_approving(names, sections):
             if status == "approved":
                 lines.append(f"  {key}\n")
 
-    pathlib.Path("approved").write_text("".join(lines), encoding="utf-8")
-    found = re.findall(f"^  (approved|UNAPPROVED|unused) +({PATH})", run_audit(), re.MULTILINE)
+    report = report_for("".join(lines))
+    found = re.findall(f"^  (approved|UNAPPROVED|unused) +({PATH})", report, re.MULTILINE)
     for row, expected_row in zip(found, expected, strict=True):
         assert row == expected_row, f"expected {expected_row}, and found {row}"
 
@@ -294,8 +292,7 @@ def check_pinning(sections):
                     row += "".join(f"\napproved only for {pin}" for pin in dict.fromkeys(pins))
             expected.append(row)
 
-    pathlib.Path("approved").write_text("\n".join(lines), encoding="utf-8")
-    found = [row for section in run_audit().split("\n\n")[:-1] for row in rows_of(section)]
+    found = [row for section in sections_of(report_for("\n".join(lines))) for row in rows_of(section)]
     for row, expected_row in zip(found, expected, strict=True):
         assert row == expected_row, f"expected {expected_row}, and found {row}"
 
@@ -311,22 +308,18 @@ def pin_of(row):
     return (repeat or re.match(rf"UNAPPROVED {PATH} (\S+)", row))[1]
 
 
-def run_audit():
-    go_root = output_of("go", "env", "GOROOT")
-    return output_of(os.environ["PROGRAM"], ".", "approved", "--goroot", go_root, exit_code=1)
-
-
-def output_of(*command, exit_code=0):
-    result = subprocess.run(command, stdout=subprocess.PIPE, encoding="utf-8")
-    assert result.returncode == exit_code, f"{command} exited with {result.returncode}"
-    return result.stdout.strip()
+def report_for(approved):
+    write({"approved": approved}, "module")
+    result = run_program(folder="module")
+    assert result.returncode == 1, f"exited with {result.returncode}: {result.stderr}"
+    return result.stdout
 
 
 seen = collections.Counter()
 names = write_module()
-*documents, table = output_of("go", "run", ".").split("\n")
+*documents, table = go("run", ".", folder="module").strip().split("\n")
 types, roots = json.loads(table)["Types"], json.loads(table)["Roots"]
-sections = run_audit().split("\n\n")[:-1]
+sections = sections_of(report_for("".join(f"random.{name}\n" for name in names)))
 for name, root, document, section in zip(names, roots, documents, sections, strict=True):
     try:
         Section(section, root).check(json.loads(document), name)

@@ -1,7 +1,8 @@
 #!/usr/bin/env python3
 """Checks that a struct is marked for review whenever a method writes it, though go/types can't see
 that method because a type from C is in the way. It tries every form of embedding, two deep."""
-import itertools, os, pathlib, subprocess, sys
+import itertools, sys
+from audits import go, go_mod, run_program, sections_of, write
 
 CARRIERS = ["Box[C.int]", "*Box[C.int]", "Box[[]C.int]", "alias", "Defined", "*Defined", "Face", "face"]
 TAGS = ["", '`json:"-"`', '`json:"ID"`', '`json:"other"`', '`json:",omitempty"`']
@@ -11,12 +12,7 @@ for at, star, tag in itertools.product(range(len(embedded)), ["", "*"], TAGS):
     embedded.append(f"{star}T{at} {tag}")
 names = [f"T{at}" for at in range(len(embedded))]
 
-os.mkdir("module")  # Go ignores a go.mod that's directly in TMPDIR, where a script starts.
-os.chdir("module")
-os.environ["CGO_ENABLED"] = "1"
-pathlib.Path("go.mod").write_text("module feed\n\ngo 1.24\n")
-pathlib.Path("approved").write_text("".join(f"feed.{name}\n" for name in names))
-pathlib.Path("feed.go").write_text("""package feed
+feed = """package feed
 import "C"
 type Marshaler[T any] interface{ MarshalJSON() ([]byte, error) }
 type Box[T any] struct{ Marshaler[T] }
@@ -26,16 +22,19 @@ type Face interface{ Marshaler[C.int] }
 type face interface{ Face }
 """ + "".join(
     f'type {name} struct{{ {field}; ID int `json:"ID"`; *{name} `json:"-"` }}\n'
-    for name, field in zip(names, embedded)))
+    for name, field in zip(names, embedded))
+write({
+    "go.mod": go_mod("feed"),
+    "approved": "".join(f"feed.{name}\n" for name in names),
+    "feed.go": feed,
+}, "module")
 
 # The compiler confirms that every one of them has the method.
-pathlib.Path("check.go").write_text("package feed\nfunc _() { _ = []Marshaler[int]{%s} }\n" % ", ".join(
-    f"{name}{{}}" for name in names))
-subprocess.run(["go", "build"], check=True)
+values = ", ".join(f"{name}{{}}" for name in names)
+write({"check.go": "package feed\nfunc _() { _ = []Marshaler[int]{%s} }\n" % values}, "module")
+go("build", folder="module", CGO_ENABLED="1")
 
-go_root = subprocess.check_output(["go", "env", "GOROOT"], text=True).strip()
-command = [os.environ["PROGRAM"], ".", "approved", "--goroot", go_root]
-sections = subprocess.run(command, stdout=subprocess.PIPE, text=True).stdout.split("\n\n")[:-1]
+sections = sections_of(run_program(folder="module", CGO_ENABLED="1").stdout)
 missed = [
     f"{name} embeds {field}" for name, field, section in zip(names, embedded, sections, strict=True)
     if "REVIEW (whole value)" not in " ".join(section.split())

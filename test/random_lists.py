@@ -4,17 +4,17 @@ their lines, and no order may change a row's status or the exit code.
 
 An argument chooses another seed.
 """
-import collections, itertools, os, pathlib, random, re, subprocess, sys
+import collections, itertools, random, re, sys
+from audits import METHOD, go_mod, offered, run_program, sections_of, write
 
 ROUNDS = 60
 rng = random.Random(int(sys.argv[1]) if len(sys.argv) > 1 else 1)
 
-METHOD = "MarshalJSON() ([]byte, error) { return nil, nil }"
 FILES = {
-    "go.mod": "module m\n\ngo 1.24\n",
+    "go.mod": go_mod(),
     "goroot/VERSION": "go1.24.0\n",
-    "box/box.go": f"package box\ntype Box[T any] struct{{}}\nfunc (Box[T]) {METHOD}\n"
-        f"type Day int\nfunc (Day) {METHOD}\ntype Word string\n",
+    "box/box.go": f"package box\ntype Box[T any] struct{{}}\nfunc (Box[T]) MarshalJSON{METHOD}\n"
+        f"type Day int\nfunc (Day) MarshalJSON{METHOD}\ntype Word string\n",
     "box/label.go": "package box\ntype Label = Word\n",
     **{f"{package}/feed.go": f'package {package}\nimport "m/box"\ntype T struct{{ A int; B {held} }}\n'
        for package, held in [
@@ -37,12 +37,11 @@ def text(listed):
     return "\n".join(lines + listed.sign_offs)
 
 
-def audit(lists):
-    for at, listed in enumerate(lists):
-        pathlib.Path(f"list{at}").write_text(text(listed))
+def outcome_of(lists):
+    """Returns the exit code and the report."""
+    write({f"list{at}": text(listed) for at, listed in enumerate(lists)})
     also = [f"--also=list{at}" for at in range(1, len(lists))]
-    command = [os.environ["PROGRAM"], ".", "list0", "--goroot", "goroot", *also]
-    result = subprocess.run(command, capture_output=True, text=True)
+    result = run_program(*also, approved="list0", go_root="goroot")
     return result.returncode, result.stdout
 
 
@@ -70,18 +69,15 @@ def as_one(lists):
 
 def statuses(report):
     """Returns each section's rows without the details, other than whether it's signed off."""
-    sections = [section.split("\n") for section in report.split("\n\n")[:-1]]
+    sections = [section.split("\n") for section in sections_of(report)]
     is_status = re.compile(r"  \S| +signed off$").match
     return {lines[0]: sorted(filter(is_status, lines)) for lines in sections}
 
 
-for name, source in FILES.items():
-    pathlib.Path(name).parent.mkdir(exist_ok=True)
-    pathlib.Path(name).write_text(source)
-
+write(FILES)
 sign_offs = [f"reviewed {name} = {digit * 16}" for name in ["box.Day", "m.Gone"] for digit in "01"]
 for name in TYPES:
-    sign_offs += re.findall("to sign off: (.*)", audit([List({name: {}}, [])])[1])
+    sign_offs += offered(outcome_of([List({name: {}}, [])])[1])
 
 exit_codes, both_spellings = collections.Counter(), 0
 for _ in range(ROUNDS):
@@ -89,15 +85,15 @@ for _ in range(ROUNDS):
     lists = [random_list(types) for _ in range(rng.randint(2, 3))]
     named = as_one(lists).keys
     has_both = "m/word.T" in named and "m/label.T" in named
-    exit_code, report = audit(lists)
+    exit_code, report = outcome_of(lists)
     for order in itertools.permutations(lists):
-        found = audit(order)
+        found = outcome_of(order)
         shown = "\n--\n".join(map(text, order)) + f"\n\n{found}"
         assert (found[0], statuses(found[1])) == (exit_code, statuses(report)), shown
         assert list(statuses(found[1])) == list(as_one(order).keys), shown
 
         # One list's order would choose between the two spellings, which the lists' order mustn't.
-        assert has_both or found == audit([as_one(order)]), shown
+        assert has_both or found == outcome_of([as_one(order)]), shown
     exit_codes[exit_code] += 1
     both_spellings += has_both
 

@@ -5,7 +5,8 @@ just the reviews that cover its file due.
 
 An argument chooses another seed.
 """
-import collections, hashlib, os, pathlib, random, re, subprocess, sys
+import collections, hashlib, os, pathlib, random, re, sys
+from audits import go_mod, run_program, sections_of, write
 
 PACKAGES, TYPES_EACH, FILES_EACH, EDITS = 4, 100, 60, 25
 rng = random.Random(int(sys.argv[1]) if len(sys.argv) > 1 else 1)
@@ -88,13 +89,12 @@ def stamp(files):
     return sha256("".join(lines))[:16]
 
 
-def check(sign_offs, due):
+def check_endings(sign_offs, due):
     """Audits every type that has a method, and compares the ending of its own review."""
     published = [f"m/{name}\n" for name in covers]
     lines = [f"reviewed {name} = {digits}\n" for name, digits in sign_offs.items()]
-    pathlib.Path("approved").write_text("".join(published + lines))
-    command = [os.environ["PROGRAM"], ".", "approved", "--goroot", go_root]
-    sections = subprocess.run(command, stdout=subprocess.PIPE, text=True).stdout.split("\n\n")[:-1]
+    write({"approved": "".join(published + lines)})
+    sections = sections_of(run_program().stdout)
     for (name, files), section in zip(covers.items(), sections, strict=True):
         expected = ["signed off"] if name not in due else [
             f"covers {', '.join(files)}",
@@ -106,28 +106,26 @@ def check(sign_offs, due):
         assert details == expected, f"expected {expected} in\n{section}"
 
 
-go_root = subprocess.check_output(["go", "env", "GOROOT"], text=True).strip()
 types = [(package, number) for package in range(PACKAGES) for number in range(TYPES_EACH)]
 covers = {f"p{each[0]}.T{each[1]}": each for each in types if declare(*each)}
 covers = {name: covered(each) for name, each in covers.items()}
 
-pathlib.Path("go.mod").write_text("module m\n\ngo 1.24\n")
+write({"go.mod": go_mod()})
 for file, text in sources.items():
     imports = "".join(f'import "{path}"\n' for name, path in IMPORTS.items() if f"{name}." in text)
-    os.makedirs(os.path.dirname(file), exist_ok=True)
-    pathlib.Path(file).write_text(f"package {os.path.dirname(file)}\n{imports}{text}")
+    write({file: f"package {os.path.dirname(file)}\n{imports}{text}"})
 
-check({}, due=covers)
+check_endings({}, due=covers)
 sign_offs = {name: stamp(files) for name, files in covers.items()}
-check(sign_offs, due=[])
+check_endings(sign_offs, due=[])
 
 came_due = 0
 for file in rng.sample(sorted(sources), EDITS):
     before = pathlib.Path(file).read_text()
-    pathlib.Path(file).write_text(before + "\n")
+    write({file: before + "\n"})
     due = [name for name, files in covers.items() if file in files]
-    check(sign_offs, due)
-    pathlib.Path(file).write_text(before)
+    check_endings(sign_offs, due)
+    write({file: before})
     came_due += len(due)
 
 seen = f"{len(covers)} types, and {came_due} reviews that came due"
