@@ -5,8 +5,8 @@ It makes random types that embed Go's types and C's, and runs the real encoder o
 C headers. If all of a feed's reviews can be signed off, then it has to come out the same with each,
 and the report has to show the method and the keys that were written. An argument chooses another seed.
 """
-import collections, os, random, re, sys
-from audits import run, write
+import collections, random, re, sys
+from audits import go, go_mod, offered, run_program, sections_of, write
 
 rng = random.Random(int(sys.argv[1]) if len(sys.argv) > 1 else 1)
 HEADERS = [
@@ -79,20 +79,17 @@ feeds = {use + name: body % name for name in types for use, body in uses.items()
 declarations = "".join(source) + "".join(f"type {name} {body}\n" for name, body in feeds.items())
 main = MAIN % "; ".join(f"show[{name}]()" for name in feeds)
 approved = "".join(f"m.{name}\n" for name in feeds)
-write({"go.mod": "module m\n\ngo 1.24\n", "approved": approved, "main.go": main}, "module")
+write({"go.mod": go_mod(), "approved": approved, "main.go": main}, "module")
 
 outputs = []
 for header in HEADERS:
     write({"types.go": f'package main\n// enum {{ N = 1 }}; {header}\nimport "C"\n{declarations}'}, "module")
-    encoded = run("go", "run", "-gcflags=-N -l", ".", folder="module", CGO_ENABLED="1")
-    assert encoded.returncode == 0, encoded.stderr
-    outputs.append(encoded.stdout.splitlines())
+    outputs.append(go("run", "-gcflags=-N -l", ".", folder="module", CGO_ENABLED="1").splitlines())
 
-go_root = run("go", "env", "GOROOT").stdout.strip()
-audit = run(os.environ["PROGRAM"], "module", "module/approved", "--goroot", go_root, CGO_ENABLED="1")
+sections = sections_of(run_program(folder="module", CGO_ENABLED="1").stdout)
 problems, seen = [], collections.Counter()
-for name, section, *written in zip(feeds, audit.stdout.split("\n\n")[:-1], *outputs, strict=True):
-    can_pass = section.count("  REVIEW  ") == section.count("to sign off: ")
+for name, section, *written in zip(feeds, sections, *outputs, strict=True):
+    can_pass = section.count("  REVIEW  ") == len(offered(section))
     seen[can_pass, len(set(written)) == 1] += 1
     if not can_pass:
         continue

@@ -5,8 +5,8 @@ It makes modules whose files have random constraints, and asks the go command wh
 with cgo and without. The audit has to read just those, or else stop if they differ and it wasn't
 told which to use. An argument chooses another seed.
 """
-import collections, os, random, re, sys
-from audits import check_refused, run, write
+import collections, random, re, sys
+from audits import check_refused, go_mod, run, run_program, write
 
 rng = random.Random(int(sys.argv[1]) if len(sys.argv) > 1 else 1)
 CONSTRAINTS = ["cgo", "!cgo", "a", "!a", "cgo && a", "!cgo || a", "cgo || !cgo", "cgo && ignore"]
@@ -16,7 +16,7 @@ LISTING = "{{if not .Standard}}{{$p := .Name}}{{range .GoFiles}}{{$p}}/{{.}} {{e
 
 # The feed's stamp covers every file that's read, since each has one of its types' encoding methods.
 FIXED = {
-    "go.mod": "module m\n\ngo 1.24\n",
+    "go.mod": go_mod(),
     "approved": "m/feed.T\n",
     "feed/t.go": 'package feed\nimport ("m/part"; _ "os/user")\ntype T struct{ part part.T }\n'
         "func (T) MarshalJSON() {}\n",
@@ -44,8 +44,8 @@ def random_files():
 
 
 seen = collections.Counter()
-for case in range(100):
-    folder, files, tags = f"module{case}", dict(random_files()), rng.choice(["", "a", "cgo", "a,cgo"])
+for number in range(100):
+    folder, files, tags = f"module{number}", dict(random_files()), rng.choice(["", "a", "cgo", "a,cgo"])
     write({**FIXED, **files}, folder)
     built = {}
     for value in "01":
@@ -56,13 +56,12 @@ for case in range(100):
     seen[bool(in_doubt)] += 1
     for value in ["0", "1", None, rng.choice(["", "true", "2", "01", "1 "])]:
         settings = {} if value is None else {"CGO_ENABLED": value}
-        command = [os.environ["PROGRAM"], ".", "approved", "--goroot", "../goroot", "--tags", tags]
-        audit = run(*command, folder=folder, **settings)
+        result = run_program("--tags", tags, go_root="../goroot", folder=folder, **settings)
         if in_doubt and value not in built:
-            check_refused(audit, "CGO_ENABLED")
-            assert any(file in audit.stderr for file in in_doubt), (files, audit)
+            check_refused(result, "CGO_ENABLED")
+            assert any(file in result.stderr for file in in_doubt), (files, result)
         else:
-            read = set(re.findall(r"\w+/\w+\.go", audit.stdout))
-            assert (audit.returncode, read) == (3, built.get(value, built["0"])), (files, settings, audit)
+            read = set(re.findall(r"\w+/\w+\.go", result.stdout))
+            assert (result.returncode, read) == (3, built.get(value, built["0"])), (files, settings, result)
 
 assert min(seen[True], seen[False]) >= 5, f"too few cases: {seen}"

@@ -1,9 +1,7 @@
 #!/usr/bin/env python3
 """Signs off all that the audit offers for small modules with C in them, and checks what stays due."""
-import re
-import audits
+from audits import METHOD, audit, check, offered
 
-METHOD = "() ([]byte, error) { return nil, nil }"
 COMMON = f"""\
 type Label struct{{}}
 func (Label) MarshalText{METHOD}
@@ -16,15 +14,14 @@ func (Level) MarshalText{METHOD}
 """
 
 
-def audit(source, approved):
-    files = {"site/permit.go": f'package m\nimport "C"\n{source}\n{COMMON}'}
-    return audits.audit(files, approved, CGO_ENABLED="1")
+def site_with(source):
+    return {"site/permit.go": f'package m\nimport "C"\n{source}\n{COMMON}'}
 
 
 def sign_off(source, *keys):
     approved = "m.Permit\n" + "".join(f"  {key}\n" for key in keys)
-    offered = re.findall("to sign off: (.*)", audit(source, approved).stdout)
-    return audit(source, approved + "\n".join(offered))
+    lines = offered(audit(site_with(source), approved, CGO_ENABLED="1").stdout)
+    return audit(site_with(source), approved + "\n".join(lines), CGO_ENABLED="1")
 
 
 def check_due(source, *keys):
@@ -38,8 +35,9 @@ def check_passes(source, *keys):
 
 
 # The two methods cancel, so the feed is {"Note":""}.
-check_due("type Permit struct { Label; Box[C.int]; Note string }", "Note")
-audits.check(audit("type Permit struct { Label; Box[C.int]; Note string }", "m.Permit"), 1, """\
+source = "type Permit struct { Label; Box[C.int]; Note string }"
+check_due(source, "Note")
+check(audit(site_with(source), "m.Permit", CGO_ENABLED="1"), 1, """\
 m.Permit
   UNAPPROVED  Note           Permit.Note (permit.go:3)
   REVIEW      (whole value)  Permit
@@ -87,7 +85,7 @@ type Count = C.int
 type Pair[A, B any] struct { A A; B B }
 type Item struct { Name string }
 type Permit struct { Counts Sealed[[1]Count]; Pairs Sealed[[1]Pair[C.int, Item]] }""", "Counts", "Pairs")
-audits.check(result, 3, """\
+check(result, 3, """\
 m.Permit
   approved  Counts  Permit.Counts (permit.go:6)
   approved  Pairs   Permit.Pairs (permit.go:6)

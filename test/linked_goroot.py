@@ -1,7 +1,7 @@
 #!/usr/bin/env python3
 """Audits with a GOROOT whose src is a link, as it is in Debian's and Ubuntu's packages of Go."""
 import os, re, shlex, shutil
-from audits import check, check_refused, run, write
+from audits import check, check_refused, go_mod, run_program, write
 
 CLOCK = """\
 package clock
@@ -17,27 +17,27 @@ for folder in ["plain", "share/go-1.26"]:
 write({
     "plain/VERSION": "go1.26.0\n",
     "lib/go-1.26/VERSION": "go1.26.0\n",
-    "site/go.mod": "module m\n\ngo 1.24\n",
+    "site/go.mod": go_mod(),
     "site/permit.go": 'package m\nimport "clock"\ntype Permit struct{ Due clock.Time }\n',
     "approved": "m.Permit\n",
 })
 os.symlink("../../share/go-1.26/src", "lib/go-1.26/src")
 
 
-def audit(go_root, *options):
-    return run(os.environ["PROGRAM"], "site", "approved", "--goroot", go_root, *options)
+def run_with(go_root, *options):
+    return run_program(*options, module="site", go_root=go_root)
 
 
-def audit_as_advised(go_root):
+def run_as_advised(go_root):
     """Adds the option that the message shows, if there is one."""
-    result = audit(go_root)
+    result = run_with(go_root)
     advice = re.search(r"so add (--[^)\n]*)", result.stderr)
-    return audit(go_root, *shlex.split(advice[1])) if advice else result
+    return run_with(go_root, *shlex.split(advice[1])) if advice else result
 
 
-usual = audit("plain")
+usual = run_with("plain")
 assert "covers clock/clock.go, vendor/example.com/zones/zones.go\n" in usual.stdout, usual
-check(audit_as_advised("lib/go-1.26"), usual.returncode, usual.stdout)
+check(run_as_advised("lib/go-1.26"), usual.returncode, usual.stdout)
 
 # The report is the same however the link is written, and however GOROOT is named.
 os.symlink("share/go-1.26/src", "hop")
@@ -48,21 +48,21 @@ for at, target in enumerate(["../share/go-1.26/src/", os.path.abspath("share/go-
     os.symlink(target, f"{go_root}/src")
     os.symlink(go_root, f"link{at}")
     for spelling in [go_root, f"{go_root}/", os.path.abspath(go_root), f"link{at}"]:
-        check(audit_as_advised(spelling), usual.returncode, usual.stdout)
+        check(run_as_advised(spelling), usual.returncode, usual.stdout)
 
 # Nothing else can be read, even beside the link's target, or by way of another link in it.
 write({"share/go-1.26/secret.go": "package m\ntype Secret struct{}\n"})
 for link in ["site/secret.go", "share/go-1.26/src/clock/secret.go"]:
     os.symlink(os.path.abspath("share/go-1.26/secret.go"), link)
-    check_refused(audit_as_advised("lib/go-1.26"), "secret.go: permission denied")
+    check_refused(run_as_advised("lib/go-1.26"), "secret.go: permission denied")
     os.remove(link)
 
 # The option may name the link's target, but no other folder.
-check(audit("lib/go-1.26", "--goroot-src", "share/go-1.26/src"), usual.returncode, usual.stdout)
-check(audit("plain", "--goroot-src", "plain/src"), usual.returncode, usual.stdout)
+check(run_with("lib/go-1.26", "--goroot-src", "share/go-1.26/src"), usual.returncode, usual.stdout)
+check(run_with("plain", "--goroot-src", "plain/src"), usual.returncode, usual.stdout)
 for other in ["share/go-1.26", "plain/src", "missing", "."]:
-    check_refused(audit("lib/go-1.26", "--goroot-src", other), "--goroot-src has to be lib/go-1.26/src")
+    check_refused(run_with("lib/go-1.26", "--goroot-src", other), "--goroot-src has to be lib/go-1.26/src")
 
 # A module that imports no standard package needs nothing from there.
 write({"site/permit.go": "package m\ntype Permit struct{}\n"})
-assert audit("lib/go-1.26").returncode == 0
+assert run_with("lib/go-1.26").returncode == 0

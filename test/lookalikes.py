@@ -2,7 +2,7 @@
 """Checks that no sign-off outlives a new field in a type's arguments, even if go/types takes the type
 for another that it found first. It tries each way of spelling that other, in each kind of argument."""
 import itertools, re
-from audits import audit
+from audits import audit, offered
 
 FORMS = [
     "[1]%s", "[]%s", "map[string]%s", "chan %s", "struct{ F %s }", "func(%s)", "interface{ Get() %s }",
@@ -38,9 +38,9 @@ for form, spelling, is_aliased in itertools.product(FORMS, SPELLINGS, [False, Tr
     result = audit({**COMMON, "site/permit.go": source}, "m.Permit", CGO_ENABLED="1")
     rows = re.split(r"  REVIEW +", result.stdout)[1:]
     assert len(rows) == 1 + len(WITH_ITEM), f"{source}{result}"
-    if any("to sign off" in row and "item.go" not in row for row in rows[1:]):
+    if any(offered(row) and "item.go" not in row for row in rows[1:]):
         problems.append(f"Box[{first}] hides Item, with {form % spelling}")
-    if spelling in SPELLINGS[-2:] and "to sign off" not in rows[0]:
+    if spelling in SPELLINGS[-2:] and not offered(rows[0]):
         problems.append(f"Box[{first}] can't be signed off, with {form % spelling}")
 
 assert not problems, "\n".join([*problems, f"{len(problems)} audits are wrong"])

@@ -4,8 +4,8 @@ files that the go command builds, and to stop wherever that refuses to build.
 
 An argument chooses another seed.
 """
-import collections, os, random, re, sys
-from audits import run, write
+import collections, random, re, sys
+from audits import go_mod, run, run_program, write
 
 rng = random.Random(int(sys.argv[1]) if len(sys.argv) > 1 else 1)
 TAGS = ["a", "b", "race"]
@@ -34,25 +34,25 @@ def flag():
 
 parts = "; ".join(f"Part{tag}" for tag in TAGS)
 write({
-    "go.mod": "module m\n\ngo 1.24\n",
+    "go.mod": go_mod(),
     "approved": "m.Feed\n",
     "feed.go": f"package m\ntype Feed struct{{ {parts} }}\n",
     **{f"{word}-{tag}.go": f"//go:build {sign}{tag}\n\npackage m\ntype Part{tag} struct{{ F{tag} int }}\n"
        for tag in TAGS for word, sign in [("with", ""), ("without", "!")]},
 }, "module")
 
-go_root, problems, seen = run("go", "env", "GOROOT").stdout.strip(), [], collections.Counter()
+problems, seen = [], collections.Counter()
 for _ in range(600):
     flags = join([flag() for _ in range(rng.choice([0, 1, 1, 2]))], SPACES)
     options = ["--tags", tag_list()] if not flags or rng.random() < 0.2 else []
     settings = {"folder": "module", "CGO_ENABLED": "1", "GOFLAGS": flags}
     build = run("go", "build", "-n", *options, **settings)  # This prints its commands.
-    audit = run(os.environ["PROGRAM"], ".", "approved", "--goroot", go_root, *options, **settings)
+    result = run_program(*options, **settings)
 
-    built, read = (set(re.findall(r"with\w*-\w+\.go", text)) for text in [build.stderr, audit.stdout])
+    built, read = (set(re.findall(r"with\w*-\w+\.go", text)) for text in [build.stderr, result.stdout])
     seen["refused" if build.returncode else "tagged" if "with-a.go" in built else "plain"] += 1
-    if read != built or audit.returncode != (2 if build.returncode else 1):
-        problems.append(f"{flags!r} {options}: exit {audit.returncode}, missed {built - read or ''}")
+    if read != built or result.returncode != (2 if build.returncode else 1):
+        problems.append(f"{flags!r} {options}: exit {result.returncode}, missed {built - read or ''}")
 
 assert len(seen) == 3 and min(seen.values()) >= 50, f"too few cases: {seen}"
 if problems:

@@ -1,36 +1,28 @@
 #!/usr/bin/env python3
 """Runs a small module through the built program with several lists, and compares whole reports."""
-import audits
-from audits import check, check_refused
-
-METHOD = "MarshalJSON() ([]byte, error) { return nil, nil }\n"
-
-
-def struct(name, *fields):
-    return f"type {name} struct {{\n" + "".join(f"\t{field}\n" for field in fields) + "}\n"
-
+from audits import METHOD, audit, check, check_refused, struct
 
 SITE = {
     "permit.go": "package m\n"
         + struct("Permit", 'ID int `json:"id"`', 'Note string `json:"note"`', 'Day Day `json:"day"`'),
     "notice.go": "package m\n" + struct("Notice", 'ID int `json:"id"`', 'Text string `json:"text"`'),
-    "day.go": f"package m\ntype Day int\nfunc (Day) {METHOD}",
+    "day.go": f"package m\ntype Day int\nfunc (Day) MarshalJSON{METHOD}\n",
     "roster.go": "//go:build staff\n\npackage m\n" + struct("Roster", 'ID int `json:"id"`'),
 }
 PERMIT = "m.Permit\n  id = Permit.ID\n  note = Permit.Note\n  day = Permit.Day\n"
 SIGNED = "reviewed m.Day = 914e30aa8ef9fb38\n"
 
 
-def audit(approved, also, options=(), site=SITE, **settings):
+def audit_lists(approved, also, options=(), site=SITE, **settings):
     """`also` has each extra list's text by its file's name, or None if the file is missing."""
     files = {f"site/{name}": text for name, text in site.items()}
     files |= {name: text for name, text in also.items() if text is not None}
     lists = [word for name in also for word in ["--also", name]]
-    return audits.audit(files, approved, *options, *lists, **settings)
+    return audit(files, approved, *options, *lists, **settings)
 
 
 # Keys and sign-offs add up, and a list may name no type.
-check(audit("m.Permit\n  id\n  day = Permit.Day\n", {
+check(audit_lists("m.Permit\n  id\n  day = Permit.Day\n", {
     "extra.txt": "m.Permit\n  note = Permit.Note\n  id", "common/signed.txt": SIGNED, "empty.txt": "",
 }), 0, """\
 m.Permit
@@ -45,7 +37,7 @@ PASSED: 3 keys, 0 unapproved, 0 lost fields, 0 to review by hand, 1 signed off
 """)
 
 # Each type gets one section, where it's first named, and keeps its own keys.
-check(audit(f"m.Notice\n  id = Notice.ID\n{SIGNED}", {
+check(audit_lists(f"m.Notice\n  id = Notice.ID\n{SIGNED}", {
     "staff.txt": "m.Roster\nm.Notice\n  text = Notice.Text\n", "permits.txt": PERMIT,
 }, ["--tags", "staff"]), 1, """\
 m.Notice
@@ -67,7 +59,7 @@ FAILED: 6 keys, 1 unapproved, 0 lost fields, 0 to review by hand, 1 signed off
 """)
 
 # Pins and unused keys follow the lists' order, and are printed once.
-check(audit(
+check(audit_lists(
     f"m.Permit\n  id = Permit.Record.ID\n  note = Permit.Remark\n  phone\n  day = Permit.Day\n{SIGNED}",
     {"extra.txt": """\
 m.Permit
@@ -94,7 +86,7 @@ FAILED: 3 keys, 1 unapproved, 0 lost fields, 0 to review by hand, 1 signed off
 """)
 
 # So do old stamps and unused sign-offs.
-check(audit(
+check(audit_lists(
     "reviewed m.Day = 2222222222222222\nreviewed m.Week = 0000000000000000\n",
     {"extra.txt": PERMIT + """\
 reviewed m.Hour = 0000000000000000
@@ -118,9 +110,9 @@ unused sign-off: m.Hour
 NEEDS REVIEW: 3 keys, 0 unapproved, 0 lost fields, 1 to review by hand
 """)
 
-check_refused(audit(SIGNED + PERMIT, {"extra.txt": "# More keys\n  phone\n"}), "extra.txt: line 2")
-check_refused(audit(SIGNED + PERMIT, {"missing.txt": None}), "missing.txt")
-check_refused(audit(SIGNED, {"extra.txt": "# Nothing yet\n"}), "names no type")
+check_refused(audit_lists(SIGNED + PERMIT, {"extra.txt": "# More keys\n  phone\n"}), "extra.txt: line 2")
+check_refused(audit_lists(SIGNED + PERMIT, {"missing.txt": None}), "missing.txt")
+check_refused(audit_lists(SIGNED, {"extra.txt": "# Nothing yet\n"}), "names no type")
 
 # No list can sign off a type with an invalid part, even with the stamp that it used to have.
 PAIRS = """\
@@ -133,12 +125,12 @@ reviewed m.Box[m.Item] = 24282562a4dddfb5
 WITH_C = {
     "permit.go": 'package m\nimport "C"\n'
         + struct("Permit", "Pairs Box[[]Pair[C.int, Item]]", "Item Box[Item]"),
-    "box.go": f"package m\ntype Box[T any] struct{{ value T }}\nfunc (Box[T]) {METHOD}"
+    "box.go": f"package m\ntype Box[T any] struct{{ value T }}\nfunc (Box[T]) MarshalJSON{METHOD}\n"
         + struct("Pair[A, B any]", "A A", "B B"),
     "item.go": "package m\ntype Item struct{ Name string }\n",
 }
-check_refused(audit(PAIRS, {}, site=WITH_C), "CGO_ENABLED", "permit.go")
-check(audit(PAIRS, {}, site=WITH_C, CGO_ENABLED="1"), 3, """\
+check_refused(audit_lists(PAIRS, {}, site=WITH_C), "CGO_ENABLED", "permit.go")
+check(audit_lists(PAIRS, {}, site=WITH_C, CGO_ENABLED="1"), 3, """\
 m.Permit
   approved  Pairs  Permit.Pairs (permit.go:4)
   approved  Item   Permit.Item (permit.go:5)

@@ -1,29 +1,12 @@
 #!/usr/bin/env python3
 """Runs small modules through the built program, and compares whole reports, stamps included."""
-import re
-import audits
-from audits import audit
-
-METHOD = "() ([]byte, error) { return nil, nil }\n"
-
-
-def check(files, approved, exit_code, report):
-    audits.check(audit(files, approved), exit_code, report)
-
-
-def offered(result):
-    return re.findall("to sign off: (.*)", result.stdout)
-
-
-def struct(name, *fields):
-    return f"type {name} struct {{\n" + "".join(f"\t{field}\n" for field in fields) + "}\n"
-
+from audits import METHOD, audit, check, check_refused, offered, struct
 
 PERMIT = ['Holder Holder `json:"holder"`', 'Past []*Holder `json:"past"`']
 HOLDER = {
     "site/permit.go": "package m\n" + struct("Permit", *PERMIT),
     "site/holder.go":
-        "package m\n" + struct("Holder", "person Person") + f"func (Holder) MarshalJSON{METHOD}",
+        "package m\n" + struct("Holder", "person Person") + f"func (Holder) MarshalJSON{METHOD}\n",
     "site/person.go": "package m\n" + struct("Person", "Name string"),
     "site/other.go": "package m\n" + struct("Other", "Holder Holder"),
 }
@@ -49,14 +32,14 @@ NEEDS REVIEW: 2 keys, 0 unapproved, 0 lost fields, 2 to review by hand
 """
 
 
-check(HOLDER, KEYS, 3, holder_is_due("647a4e2fa9fbb698"))
+check(audit(HOLDER, KEYS), 3, holder_is_due("647a4e2fa9fbb698"))
 
 # One match signs off every row, wherever its line is. The files that use the type don't count.
-check(
+check(audit(
     {**HOLDER,
      "site/permit.go": "package m\n" + struct("Permit", *PERMIT, 'Reviewed bool `json:"reviewed"`')},
     f"reviewed m.Holder = 0000000000000000\n{KEYS}reviewed\tm.Holder=647a4e2fa9fbb698 \n"
-    "  reviewed = Permit.Reviewed\nm.Holder\n",
+    "  reviewed = Permit.Reviewed\nm.Holder\n"),
     0, """\
 m.Permit
   approved  holder    Permit.Holder (permit.go:3)
@@ -79,26 +62,25 @@ PASSED: 3 keys, 0 unapproved, 0 lost fields, 0 to review by hand, 3 signed off
 
 # A note that's added to a type inside the reviewed one makes the review due again.
 grown = "package m\n" + struct("Person", "Name string", "InternalNote string")
-check(
+check(audit(
     {**HOLDER, "site/person.go": grown},
-    f"{KEYS}{SIGNED}reviewed m.Holder = 1111111111111111\n{SIGNED}",
+    f"{KEYS}{SIGNED}reviewed m.Holder = 1111111111111111\n{SIGNED}"),
     3, holder_is_due("1a965dd6e9998e86", "647a4e2fa9fbb698", "1111111111111111"))
 
-check(
-    HOLDER, f"{KEYS}reviewed m.Holder = 7b9f38e5047ea648\n",
+check(audit(
+    HOLDER, f"{KEYS}reviewed m.Holder = 7b9f38e5047ea648\n"),
     3, holder_is_due("647a4e2fa9fbb698", "7b9f38e5047ea648"))
 
-refused = audit(HOLDER, f"{KEYS}{SIGNED}reviewed m.Holder = 647a4e2fa9fbb69\n")
-assert (refused.returncode, refused.stdout) == (2, "") and "line 5" in refused.stderr, refused
+check_refused(audit(HOLDER, f"{KEYS}{SIGNED}reviewed m.Holder = 647a4e2fa9fbb69\n"), "line 5")
 
 # A sign-off approves no key and clears no other review, even inside its type.
-check({
+check(audit({
     "site/permit.go": 'package m\nimport "clock"\n'
         + struct("Permit", "Fee Fee", "Counts map[Status]int")
-        + struct("Fee", "Amount int", "Due clock.Time") + f"func (*Fee) MarshalJSON{METHOD}",
-    "site/status.go": f"package m\ntype Status int\nfunc (Status) MarshalText{METHOD}",
+        + struct("Fee", "Amount int", "Due clock.Time") + f"func (*Fee) MarshalJSON{METHOD}\n",
+    "site/status.go": f"package m\ntype Status int\nfunc (Status) MarshalText{METHOD}\n",
     "goroot/src/clock/clock.go":
-        f"package clock\ntype Time struct{{ wall int }}\nfunc (Time) MarshalJSON{METHOD}",
+        f"package clock\ntype Time struct{{ wall int }}\nfunc (Time) MarshalJSON{METHOD}\n",
 }, """\
 m.Permit
   Fee
@@ -107,7 +89,7 @@ m.Permit
   Counts.*
 reviewed m.Fee = f665a3fffad9813b
 reviewed m.Status = d8d949703f2889dc
-""", 1, """\
+"""), 1, """\
 m.Permit
   approved    Fee         Permit.Fee (permit.go:4)
   UNAPPROVED  Fee.Amount  Permit.Fee.Amount (permit.go:8)
@@ -130,10 +112,10 @@ FAILED: 5 keys, 1 unapproved, 0 lost fields, 1 to review by hand, 2 signed off
 """)
 
 # Neither an interface nor an unnamed type can be signed off.
-check({
+check(audit({
     "site/permit.go": "package m\n" + struct("Permit", "Extra Extra", "Bare struct{ Day }", "Day Day"),
     "site/extra.go": "package m\ntype Extra interface{}\n",
-    "site/day.go": f"package m\ntype Day int\nfunc (Day) MarshalJSON{METHOD}",
+    "site/day.go": f"package m\ntype Day int\nfunc (Day) MarshalJSON{METHOD}\n",
 }, """\
 m.Permit
   Extra
@@ -144,7 +126,7 @@ reviewed m.Extra = 6a1aef879165122c
 reviewed m.Gone = 0000000000000000
 reviewed m.Day = 914e30aa8ef9fb38
 reviewed struct{m.Day} = 914e30aa8ef9fb38
-""", 3, """\
+"""), 3, """\
 m.Permit
   approved  Extra  Permit.Extra (permit.go:3)
   approved  Bare   Permit.Bare (permit.go:4)
@@ -165,17 +147,17 @@ NEEDS REVIEW: 3 keys, 0 unapproved, 0 lost fields, 2 to review by hand, 1 signed
 """)
 
 # A stamp follows type arguments, skipped fields, aliases and methods.
-check({
+check(audit({
     "site/permit.go": 'package m\nimport "m/box"\n' + struct("Permit", "Box box.Box[Item]"),
     "site/box/box.go": "package box\n" + struct("Box[T any]", "value T", "next *Box[T]"),
-    "site/box/json.go": f"package box\nfunc (Box[T]) MarshalJSON{METHOD}",
+    "site/box/json.go": f"package box\nfunc (Box[T]) MarshalJSON{METHOD}\n",
     "site/box/spare.go": "package box\ntype Spare int\nfunc (Box[T]) Len() int { return 0 }\n",
     "site/item.go": "package m\n" + struct("Item", 'Tags map[string][]Label `json:"-"`', "Err error"),
     "site/label.go": "package m\ntype Label = Word\n",
     "site/word.go": "package m\ntype Word Letters\n",
     "site/Letters.go": "package m\ntype Letters string\n",
-    "site/word_text.go": f"package m\nfunc (*Word) MarshalText{METHOD}",
-}, "m.Permit\n  Box\n", 3, """\
+    "site/word_text.go": f"package m\nfunc (*Word) MarshalText{METHOD}\n",
+}, "m.Permit\n  Box\n"), 3, """\
 m.Permit
   approved  Box  Permit.Box (permit.go:4)
   REVIEW    Box  Permit.Box (permit.go:4)
@@ -187,10 +169,10 @@ NEEDS REVIEW: 1 key, 0 unapproved, 0 lost fields, 1 to review by hand
 """)
 
 # A review is due again when a file joins or leaves, though no other file has changed.
-joined = {**HOLDER, "site/text.go": f"package m\nfunc (Person) MarshalText{METHOD}"}
+joined = {**HOLDER, "site/text.go": f"package m\nfunc (Person) MarshalText{METHOD}\n"}
 due = audit(joined, KEYS + SIGNED)
 assert due.returncode == 3 and "covers holder.go, person.go, text.go\n" in due.stdout, due
-resigned = KEYS + offered(due)[0]
+resigned = KEYS + offered(due.stdout)[0]
 assert audit(joined, resigned).returncode == 0
 assert audit(HOLDER, resigned).returncode == 3
 
@@ -198,11 +180,11 @@ assert audit(HOLDER, resigned).returncode == 3
 namesakes = {
     "site/permit.go":
         'package m\nimport (a "m/a/day"; b "m/b/day")\n' + struct("Permit", "A a.Day", "B b.Day"),
-    **{f"site/{folder}/day/day.go": f"package day\ntype Day int\nfunc (Day) MarshalJSON{METHOD}"
+    **{f"site/{folder}/day/day.go": f"package day\ntype Day int\nfunc (Day) MarshalJSON{METHOD}\n"
        for folder in "ab"},
 }
 keys = "m.Permit\n  A\n  B\n"
-first, second = offered(audit(namesakes, keys))
+first, second = offered(audit(namesakes, keys).stdout)
 assert audit(namesakes, keys + first).stdout.endswith("1 to review by hand, 1 signed off\n")
 assert audit(namesakes, f"{keys}{first}\n{second}").returncode == 0
 
@@ -225,11 +207,11 @@ func (p Permit) MarshalJSON() ([]byte, error) { return json.Marshal(Record{ID: p
 """}
 before = {**WRITES_RECORD, "site/record.go": "package m\ntype Record struct{ ID int }\n"}
 after = {**WRITES_RECORD, "site/record.go": "package m\ntype Record struct{ ID int; Note string }\n"}
-signed = "m.Permit\n" + offered(audit(before, "m.Permit"))[0]
+signed = "m.Permit\n" + offered(audit(before, "m.Permit").stdout)[0]
 assert audit(before, signed).returncode == 0
 assert audit(after, signed).returncode == 3, "the sign-off outlived a new field"
 
-check(after, "m.Permit\nreviewed m.Permit = 63e61d27fb9ae297\n", 3, """\
+check(audit(after, "m.Permit\nreviewed m.Permit = 63e61d27fb9ae297\n"), 3, """\
 m.Permit
   REVIEW  (whole value)  Permit
                            m.Permit has the method (m.Permit).MarshalJSON (permit.go:4)
@@ -241,7 +223,7 @@ NEEDS REVIEW: 0 keys, 0 unapproved, 0 lost fields, 1 to review by hand
 """)
 
 # That goes to any depth, but only through encoding methods.
-check({
+check(audit({
     **STANDARD,
     "site/permit.go": """\
 package m
@@ -259,7 +241,7 @@ func (Permit) Check() any { return Staff{} }
         "func (Day) MarshalJSON() ([]byte, error) { return json.Marshal(date{}) }\n",
     "site/shared/date.go": "package shared\ntype date struct{ Year int }\n",
     "site/staff.go": "package m\ntype Staff struct{ Home string }\n",
-}, "m.Permit\n", 3, """\
+}, "m.Permit\n"), 3, """\
 m.Permit
   REVIEW  (whole value)  Permit
                            m.Permit has the method (m.Permit).MarshalJSON (permit.go:4)
@@ -270,7 +252,7 @@ NEEDS REVIEW: 0 keys, 0 unapproved, 0 lost fields, 1 to review by hand
 """)
 
 # A standard type in the body adds nothing.
-check({**STANDARD, "site/permit.go": """\
+check(audit({**STANDARD, "site/permit.go": """\
 package m
 import "bytes"
 type Permit struct{ id int }
@@ -278,7 +260,7 @@ func (Permit) MarshalJSON() ([]byte, error) {
 \tvar out *bytes.Buffer = bytes.NewBufferString("1")
 \treturn out.Bytes(), nil
 }
-"""}, "m.Permit\nreviewed m.Permit = 1fe9dcf8025fe112\n", 0, """\
+"""}, "m.Permit\nreviewed m.Permit = 1fe9dcf8025fe112\n"), 0, """\
 m.Permit
   REVIEW  (whole value)  Permit
                            m.Permit has the method (m.Permit).MarshalJSON (permit.go:4)
