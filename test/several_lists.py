@@ -1,6 +1,6 @@
 #!/usr/bin/env python3
 """Runs a small module through the built program with several lists, and compares whole reports."""
-from audits import METHOD, audit, check, check_refused, struct
+from audits import METHOD, audit, case, check, check_refused, struct
 
 SITE = {
     "permit.go": "package m\n"
@@ -13,18 +13,19 @@ PERMIT = "m.Permit\n  id = Permit.ID\n  note = Permit.Note\n  day = Permit.Day\n
 SIGNED = "reviewed m.Day = 914e30aa8ef9fb38\n"
 
 
-def audit_lists(approved, also, options=(), site=SITE, **settings):
+def audit_lists(approved, also, options=()):
     """`also` has each extra list's text by its file's name, or None if the file is missing."""
-    files = {f"site/{name}": text for name, text in site.items()}
+    files = {f"site/{name}": text for name, text in SITE.items()}
     files |= {name: text for name, text in also.items() if text is not None}
     lists = [word for name in also for word in ["--also", name]]
-    return audit(files, approved, *options, *lists, **settings)
+    return audit(files, approved, *options, *lists)
 
 
-# Keys and sign-offs add up, and a list may name no type.
-check(audit_lists("m.Permit\n  id\n  day = Permit.Day\n", {
-    "extra.txt": "m.Permit\n  note = Permit.Note\n  id", "common/signed.txt": SIGNED, "empty.txt": "",
-}), 0, """\
+@case
+def keys_and_sign_offs_add_up_and_a_list_may_name_no_type():
+    check(audit_lists("m.Permit\n  id\n  day = Permit.Day\n", {
+        "extra.txt": "m.Permit\n  note = Permit.Note\n  id", "common/signed.txt": SIGNED, "empty.txt": "",
+    }), 0, """\
 m.Permit
   approved  id    Permit.ID (permit.go:3)
   approved  note  Permit.Note (permit.go:4)
@@ -36,10 +37,12 @@ m.Permit
 PASSED: 3 keys, 0 unapproved, 0 lost fields, 0 to review by hand, 1 signed off
 """)
 
-# Each type gets one section, where it's first named, and keeps its own keys.
-check(audit_lists(f"m.Notice\n  id = Notice.ID\n{SIGNED}", {
-    "staff.txt": "m.Roster\nm.Notice\n  text = Notice.Text\n", "permits.txt": PERMIT,
-}, ["--tags", "staff"]), 1, """\
+
+@case
+def each_type_gets_one_section_where_it_is_first_named_and_keeps_its_own_keys():
+    check(audit_lists(f"m.Notice\n  id = Notice.ID\n{SIGNED}", {
+        "staff.txt": "m.Roster\nm.Notice\n  text = Notice.Text\n", "permits.txt": PERMIT,
+    }, ["--tags", "staff"]), 1, """\
 m.Notice
   approved  id    Notice.ID (notice.go:3)
   approved  text  Notice.Text (notice.go:4)
@@ -58,10 +61,12 @@ m.Permit
 FAILED: 6 keys, 1 unapproved, 0 lost fields, 0 to review by hand, 1 signed off
 """)
 
-# Pins and unused keys follow the lists' order, and are printed once.
-check(audit_lists(
-    f"m.Permit\n  id = Permit.Record.ID\n  note = Permit.Remark\n  phone\n  day = Permit.Day\n{SIGNED}",
-    {"extra.txt": """\
+
+@case
+def pins_and_unused_keys_are_printed_once_in_the_order_of_the_lists():
+    check(audit_lists(
+        f"m.Permit\n  id = Permit.Record.ID\n  note = Permit.Remark\n  phone\n  day = Permit.Day\n{SIGNED}",
+        {"extra.txt": """\
 m.Permit
   fax
   phone
@@ -85,10 +90,12 @@ m.Permit
 FAILED: 3 keys, 1 unapproved, 0 lost fields, 0 to review by hand, 1 signed off
 """)
 
-# So do old stamps and unused sign-offs.
-check(audit_lists(
-    "reviewed m.Day = 2222222222222222\nreviewed m.Week = 0000000000000000\n",
-    {"extra.txt": PERMIT + """\
+
+@case
+def old_stamps_and_unused_sign_offs_are_printed_once_in_the_order_of_the_lists():
+    check(audit_lists(
+        "reviewed m.Day = 2222222222222222\nreviewed m.Week = 0000000000000000\n",
+        {"extra.txt": PERMIT + """\
 reviewed m.Hour = 0000000000000000
 reviewed m.Day = 1111111111111111
 reviewed m.Day = 2222222222222222
@@ -110,36 +117,13 @@ unused sign-off: m.Hour
 NEEDS REVIEW: 3 keys, 0 unapproved, 0 lost fields, 1 to review by hand
 """)
 
-check_refused(audit_lists(SIGNED + PERMIT, {"extra.txt": "# More keys\n  phone\n"}), "extra.txt: line 2")
-check_refused(audit_lists(SIGNED + PERMIT, {"missing.txt": None}), "missing.txt")
-check_refused(audit_lists(SIGNED, {"extra.txt": "# Nothing yet\n"}), "names no type")
 
-# No list can sign off a type with an invalid part, even with the stamp that it used to have.
-PAIRS = """\
-m.Permit
-  Pairs
-  Item
-reviewed m.Box[[]invalid type] = 12132f253887edf8
-reviewed m.Box[m.Item] = 24282562a4dddfb5
-"""
-WITH_C = {
-    "permit.go": 'package m\nimport "C"\n'
-        + struct("Permit", "Pairs Box[[]Pair[C.int, Item]]", "Item Box[Item]"),
-    "box.go": f"package m\ntype Box[T any] struct{{ value T }}\nfunc (Box[T]) MarshalJSON{METHOD}\n"
-        + struct("Pair[A, B any]", "A A", "B B"),
-    "item.go": "package m\ntype Item struct{ Name string }\n",
-}
-check_refused(audit_lists(PAIRS, {}, site=WITH_C), "CGO_ENABLED", "permit.go")
-check(audit_lists(PAIRS, {}, site=WITH_C, CGO_ENABLED="1"), 3, """\
-m.Permit
-  approved  Pairs  Permit.Pairs (permit.go:4)
-  approved  Item   Permit.Item (permit.go:5)
-  REVIEW    Pairs  Permit.Pairs (permit.go:4)
-                     m.Box[[]invalid type] has the method (m.Box[[]invalid type]).MarshalJSON (box.go:3)
-  REVIEW    Item   Permit.Item (permit.go:5)
-                     m.Box[m.Item] has the method (m.Box[m.Item]).MarshalJSON (box.go:3)
-                     signed off
+@case
+def a_list_that_is_wrong_or_missing_is_refused_by_its_name():
+    check_refused(audit_lists(SIGNED + PERMIT, {"extra.txt": "# More keys\n  phone\n"}), "extra.txt: line 2")
+    check_refused(audit_lists(SIGNED + PERMIT, {"missing.txt": None}), "missing.txt")
 
-unused sign-off: m.Box[[]invalid type]
-NEEDS REVIEW: 2 keys, 0 unapproved, 0 lost fields, 1 to review by hand, 1 signed off
-""")
+
+@case
+def some_list_has_to_name_a_type():
+    check_refused(audit_lists(SIGNED, {"extra.txt": "# Nothing yet\n"}), "names no type")

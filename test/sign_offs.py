@@ -1,6 +1,6 @@
 #!/usr/bin/env python3
 """Runs small modules through the built program, and compares whole reports, stamps included."""
-from audits import METHOD, audit, check, check_refused, offered, struct
+from audits import METHOD, audit, case, check, check_refused, offered, struct
 
 PERMIT = ['Holder Holder `json:"holder"`', 'Past []*Holder `json:"past"`']
 HOLDER = {
@@ -32,15 +32,18 @@ NEEDS REVIEW: 2 keys, 0 unapproved, 0 lost fields, 2 to review by hand
 """
 
 
-check(audit(HOLDER, KEYS), 3, holder_is_due("647a4e2fa9fbb698"))
+@case
+def a_due_review_shows_its_files_and_the_line_to_add():
+    check(audit(HOLDER, KEYS), 3, holder_is_due("647a4e2fa9fbb698"))
 
-# One match signs off every row, wherever its line is. The files that use the type don't count.
-check(audit(
-    {**HOLDER,
-     "site/permit.go": "package m\n" + struct("Permit", *PERMIT, 'Reviewed bool `json:"reviewed"`')},
-    f"reviewed m.Holder = 0000000000000000\n{KEYS}reviewed\tm.Holder=647a4e2fa9fbb698 \n"
-    "  reviewed = Permit.Reviewed\nm.Holder\n"),
-    0, """\
+
+@case
+def one_match_signs_off_every_row_wherever_its_line_is():
+    # The files that use the type don't count, so this one may change.
+    permit = "package m\n" + struct("Permit", *PERMIT, 'Reviewed bool `json:"reviewed"`')
+    approved = f"reviewed m.Holder = 0000000000000000\n{KEYS}reviewed\tm.Holder=647a4e2fa9fbb698 \n" \
+        "  reviewed = Permit.Reviewed\nm.Holder\n"
+    check(audit({**HOLDER, "site/permit.go": permit}, approved), 0, """\
 m.Permit
   approved  holder    Permit.Holder (permit.go:3)
   approved  past      Permit.Past (permit.go:4)
@@ -60,28 +63,35 @@ m.Holder
 PASSED: 3 keys, 0 unapproved, 0 lost fields, 0 to review by hand, 3 signed off
 """)
 
-# A note that's added to a type inside the reviewed one makes the review due again.
-grown = "package m\n" + struct("Person", "Name string", "InternalNote string")
-check(audit(
-    {**HOLDER, "site/person.go": grown},
-    f"{KEYS}{SIGNED}reviewed m.Holder = 1111111111111111\n{SIGNED}"),
-    3, holder_is_due("1a965dd6e9998e86", "647a4e2fa9fbb698", "1111111111111111"))
 
-check(audit(
-    HOLDER, f"{KEYS}reviewed m.Holder = 7b9f38e5047ea648\n"),
-    3, holder_is_due("647a4e2fa9fbb698", "7b9f38e5047ea648"))
+@case
+def a_note_added_inside_the_reviewed_type_makes_the_review_due_again():
+    grown = {**HOLDER, "site/person.go": "package m\n" + struct("Person", "Name string", "InternalNote string")}
+    result = audit(grown, f"{KEYS}{SIGNED}reviewed m.Holder = 1111111111111111\n{SIGNED}")
+    check(result, 3, holder_is_due("1a965dd6e9998e86", "647a4e2fa9fbb698", "1111111111111111"))
 
-check_refused(audit(HOLDER, f"{KEYS}{SIGNED}reviewed m.Holder = 647a4e2fa9fbb69\n"), "line 5")
 
-# A sign-off approves no key and clears no other review, even inside its type.
-check(audit({
-    "site/permit.go": 'package m\nimport "clock"\n'
-        + struct("Permit", "Fee Fee", "Counts map[Status]int")
-        + struct("Fee", "Amount int", "Due clock.Time") + f"func (*Fee) MarshalJSON{METHOD}\n",
-    "site/status.go": f"package m\ntype Status int\nfunc (Status) MarshalText{METHOD}\n",
-    "goroot/src/clock/clock.go":
-        f"package clock\ntype Time struct{{ wall int }}\nfunc (Time) MarshalJSON{METHOD}\n",
-}, """\
+@case
+def another_stamp_leaves_the_review_due():
+    result = audit(HOLDER, f"{KEYS}reviewed m.Holder = 7b9f38e5047ea648\n")
+    check(result, 3, holder_is_due("647a4e2fa9fbb698", "7b9f38e5047ea648"))
+
+
+@case
+def a_short_stamp_is_refused_by_its_line():
+    check_refused(audit(HOLDER, f"{KEYS}{SIGNED}reviewed m.Holder = 647a4e2fa9fbb69\n"), "line 5")
+
+
+@case
+def a_sign_off_approves_no_key_and_clears_no_other_review_even_inside_its_type():
+    check(audit({
+        "site/permit.go": 'package m\nimport "clock"\n'
+            + struct("Permit", "Fee Fee", "Counts map[Status]int")
+            + struct("Fee", "Amount int", "Due clock.Time") + f"func (*Fee) MarshalJSON{METHOD}\n",
+        "site/status.go": f"package m\ntype Status int\nfunc (Status) MarshalText{METHOD}\n",
+        "goroot/src/clock/clock.go":
+            f"package clock\ntype Time struct{{ wall int }}\nfunc (Time) MarshalJSON{METHOD}\n",
+    }, """\
 m.Permit
   Fee
   Fee.Due
@@ -111,12 +121,14 @@ m.Permit
 FAILED: 5 keys, 1 unapproved, 0 lost fields, 1 to review by hand, 2 signed off
 """)
 
-# Neither an interface nor an unnamed type can be signed off.
-check(audit({
-    "site/permit.go": "package m\n" + struct("Permit", "Extra Extra", "Bare struct{ Day }", "Day Day"),
-    "site/extra.go": "package m\ntype Extra interface{}\n",
-    "site/day.go": f"package m\ntype Day int\nfunc (Day) MarshalJSON{METHOD}\n",
-}, """\
+
+@case
+def neither_an_interface_nor_an_unnamed_type_can_be_signed_off():
+    check(audit({
+        "site/permit.go": "package m\n" + struct("Permit", "Extra Extra", "Bare struct{ Day }", "Day Day"),
+        "site/extra.go": "package m\ntype Extra interface{}\n",
+        "site/day.go": f"package m\ntype Day int\nfunc (Day) MarshalJSON{METHOD}\n",
+    }, """\
 m.Permit
   Extra
   Bare
@@ -146,18 +158,20 @@ unused sign-off: struct{m.Day}
 NEEDS REVIEW: 3 keys, 0 unapproved, 0 lost fields, 2 to review by hand, 1 signed off
 """)
 
-# A stamp follows type arguments, skipped fields, aliases and methods.
-check(audit({
-    "site/permit.go": 'package m\nimport "m/box"\n' + struct("Permit", "Box box.Box[Item]"),
-    "site/box/box.go": "package box\n" + struct("Box[T any]", "value T", "next *Box[T]"),
-    "site/box/json.go": f"package box\nfunc (Box[T]) MarshalJSON{METHOD}\n",
-    "site/box/spare.go": "package box\ntype Spare int\nfunc (Box[T]) Len() int { return 0 }\n",
-    "site/item.go": "package m\n" + struct("Item", 'Tags map[string][]Label `json:"-"`', "Err error"),
-    "site/label.go": "package m\ntype Label = Word\n",
-    "site/word.go": "package m\ntype Word Letters\n",
-    "site/Letters.go": "package m\ntype Letters string\n",
-    "site/word_text.go": f"package m\nfunc (*Word) MarshalText{METHOD}\n",
-}, "m.Permit\n  Box\n"), 3, """\
+
+@case
+def a_stamp_follows_type_arguments_and_skipped_fields_and_aliases_and_methods():
+    check(audit({
+        "site/permit.go": 'package m\nimport "m/box"\n' + struct("Permit", "Box box.Box[Item]"),
+        "site/box/box.go": "package box\n" + struct("Box[T any]", "value T", "next *Box[T]"),
+        "site/box/json.go": f"package box\nfunc (Box[T]) MarshalJSON{METHOD}\n",
+        "site/box/spare.go": "package box\ntype Spare int\nfunc (Box[T]) Len() int { return 0 }\n",
+        "site/item.go": "package m\n" + struct("Item", 'Tags map[string][]Label `json:"-"`', "Err error"),
+        "site/label.go": "package m\ntype Label = Word\n",
+        "site/word.go": "package m\ntype Word Letters\n",
+        "site/Letters.go": "package m\ntype Letters string\n",
+        "site/word_text.go": f"package m\nfunc (*Word) MarshalText{METHOD}\n",
+    }, "m.Permit\n  Box\n"), 3, """\
 m.Permit
   approved  Box  Permit.Box (permit.go:4)
   REVIEW    Box  Permit.Box (permit.go:4)
@@ -168,27 +182,31 @@ m.Permit
 NEEDS REVIEW: 1 key, 0 unapproved, 0 lost fields, 1 to review by hand
 """)
 
-# A review is due again when a file joins or leaves, though no other file has changed.
-joined = {**HOLDER, "site/text.go": f"package m\nfunc (Person) MarshalText{METHOD}\n"}
-due = audit(joined, KEYS + SIGNED)
-assert due.returncode == 3 and "covers holder.go, person.go, text.go\n" in due.stdout, due
-resigned = KEYS + offered(due.stdout)[0]
-assert audit(joined, resigned).returncode == 0
-assert audit(HOLDER, resigned).returncode == 3
 
-# Types from two packages may have one name, and signing off one leaves the other due.
-namesakes = {
-    "site/permit.go":
-        'package m\nimport (a "m/a/day"; b "m/b/day")\n' + struct("Permit", "A a.Day", "B b.Day"),
-    **{f"site/{folder}/day/day.go": f"package day\ntype Day int\nfunc (Day) MarshalJSON{METHOD}\n"
-       for folder in "ab"},
-}
-keys = "m.Permit\n  A\n  B\n"
-first, second = offered(audit(namesakes, keys).stdout)
-assert audit(namesakes, keys + first).stdout.endswith("1 to review by hand, 1 signed off\n")
-assert audit(namesakes, f"{keys}{first}\n{second}").returncode == 0
+@case
+def a_review_is_due_again_when_a_file_joins_or_leaves_though_no_other_has_changed():
+    joined = {**HOLDER, "site/text.go": f"package m\nfunc (Person) MarshalText{METHOD}\n"}
+    due = audit(joined, KEYS + SIGNED)
+    assert due.returncode == 3 and "covers holder.go, person.go, text.go\n" in due.stdout, due
+    resigned = KEYS + offered(due.stdout)[0]
+    assert audit(joined, resigned).returncode == 0
+    assert audit(HOLDER, resigned).returncode == 3
 
-# A note that's added to a type in the method's body makes the review due again.
+
+@case
+def signing_off_a_type_leaves_its_namesake_in_another_package_due():
+    namesakes = {
+        "site/permit.go":
+            'package m\nimport (a "m/a/day"; b "m/b/day")\n' + struct("Permit", "A a.Day", "B b.Day"),
+        **{f"site/{folder}/day/day.go": f"package day\ntype Day int\nfunc (Day) MarshalJSON{METHOD}\n"
+           for folder in "ab"},
+    }
+    keys = "m.Permit\n  A\n  B\n"
+    first, second = offered(audit(namesakes, keys).stdout)
+    assert audit(namesakes, keys + first).stdout.endswith("1 to review by hand, 1 signed off\n")
+    assert audit(namesakes, f"{keys}{first}\n{second}").returncode == 0
+
+
 STANDARD = {
     "goroot/src/encoding/json/json.go":
         "package json\nfunc Marshal(v any) ([]byte, error) { return nil, nil }\n",
@@ -199,19 +217,23 @@ func (b *Buffer) Bytes() []byte { return b.buf }
 func NewBufferString(s string) *Buffer { return &Buffer{[]byte(s)} }
 """,
 }
-WRITES_RECORD = {**STANDARD, "site/permit.go": """\
+
+
+@case
+def a_note_added_to_a_type_in_a_method_body_makes_the_review_due_again():
+    writes_record = {**STANDARD, "site/permit.go": """\
 package m
 import "encoding/json"
 type Permit struct{ id int }
 func (p Permit) MarshalJSON() ([]byte, error) { return json.Marshal(Record{ID: p.id}) }
 """}
-before = {**WRITES_RECORD, "site/record.go": "package m\ntype Record struct{ ID int }\n"}
-after = {**WRITES_RECORD, "site/record.go": "package m\ntype Record struct{ ID int; Note string }\n"}
-signed = "m.Permit\n" + offered(audit(before, "m.Permit").stdout)[0]
-assert audit(before, signed).returncode == 0
-assert audit(after, signed).returncode == 3, "the sign-off outlived a new field"
+    before = {**writes_record, "site/record.go": "package m\ntype Record struct{ ID int }\n"}
+    after = {**writes_record, "site/record.go": "package m\ntype Record struct{ ID int; Note string }\n"}
+    signed = "m.Permit\n" + offered(audit(before, "m.Permit").stdout)[0]
+    assert audit(before, signed).returncode == 0
+    assert audit(after, signed).returncode == 3, "the sign-off outlived a new field"
 
-check(audit(after, "m.Permit\nreviewed m.Permit = 63e61d27fb9ae297\n"), 3, """\
+    check(audit(after, "m.Permit\nreviewed m.Permit = 63e61d27fb9ae297\n"), 3, """\
 m.Permit
   REVIEW  (whole value)  Permit
                            m.Permit has the method (m.Permit).MarshalJSON (permit.go:4)
@@ -222,10 +244,12 @@ m.Permit
 NEEDS REVIEW: 0 keys, 0 unapproved, 0 lost fields, 1 to review by hand
 """)
 
-# That goes to any depth, but only through encoding methods.
-check(audit({
-    **STANDARD,
-    "site/permit.go": """\
+
+@case
+def bodies_are_followed_to_any_depth_but_only_those_of_encoding_methods():
+    check(audit({
+        **STANDARD,
+        "site/permit.go": """\
 package m
 import ("encoding/json"; "m/shared")
 type Permit struct{ id int }
@@ -235,13 +259,13 @@ func (p Permit) MarshalJSON() ([]byte, error) {
 }
 func (Permit) Check() any { return Staff{} }
 """,
-    "site/shared/record.go": "package shared\ntype Record struct{ Day Day }\n",
-    "site/shared/day.go": "package shared\ntype Day int\n",
-    "site/shared/day_json.go": 'package shared\nimport "encoding/json"\n'
-        "func (Day) MarshalJSON() ([]byte, error) { return json.Marshal(date{}) }\n",
-    "site/shared/date.go": "package shared\ntype date struct{ Year int }\n",
-    "site/staff.go": "package m\ntype Staff struct{ Home string }\n",
-}, "m.Permit\n"), 3, """\
+        "site/shared/record.go": "package shared\ntype Record struct{ Day Day }\n",
+        "site/shared/day.go": "package shared\ntype Day int\n",
+        "site/shared/day_json.go": 'package shared\nimport "encoding/json"\n'
+            "func (Day) MarshalJSON() ([]byte, error) { return json.Marshal(date{}) }\n",
+        "site/shared/date.go": "package shared\ntype date struct{ Year int }\n",
+        "site/staff.go": "package m\ntype Staff struct{ Home string }\n",
+    }, "m.Permit\n"), 3, """\
 m.Permit
   REVIEW  (whole value)  Permit
                            m.Permit has the method (m.Permit).MarshalJSON (permit.go:4)
@@ -251,8 +275,10 @@ m.Permit
 NEEDS REVIEW: 0 keys, 0 unapproved, 0 lost fields, 1 to review by hand
 """)
 
-# A standard type in the body adds nothing.
-check(audit({**STANDARD, "site/permit.go": """\
+
+@case
+def a_standard_type_in_a_body_adds_nothing():
+    check(audit({**STANDARD, "site/permit.go": """\
 package m
 import "bytes"
 type Permit struct{ id int }
