@@ -161,7 +161,7 @@ Below, "the list" is all of the approved lists, combined. An *opaque* type is an
 - **The exit code.** It's 0 for a pass, 1 for a failure, and 3 if only reviews are due. It's 2, with no verdict, if a list couldn't be read or parsed, the Go code reported an error, or a write of the report failed.
 
 ## What's only tested
-- **All of the Go code:** choosing a build's files, refusing source that has errors, and reading types, tags, methods, positions, invalid parts, the names in each declaration and method, and the files' hashes. That includes giving each field an id of its own, on which the last sentence about embedding relies. test/builds.py compares the choice of files with the go command's on every platform, test/cgo_builds.py does so with CGO_ENABLED set and unset, test/random_tags.py does for 600 spellings of GOFLAGS and `--tags`, and test/imports.py compares the audited copy of a package with the one that the feed runs.
+- **All of the Go code:** choosing a build's files, refusing source that has errors, and reading types, tags, methods, positions, invalid parts, the names in each declaration and method, and the files' hashes. That includes giving each field an id of its own, on which the last sentence about embedding relies. test/every_platform.py compares the choice of files with the go command's on every platform, test/cgo_builds.py does so with CGO_ENABLED set and unset, test/random_tags.py does for 600 spellings of GOFLAGS and `--tags`, and test/imports.py compares the audited copy of a package with the one that the feed runs.
 - **That the account of `encoding/json` is right.** test/against_go.py audits 1,500 random types, and compares the report with what the real encoder writes for them, five fields deep: each key with its origin and chain, each lost and hidden field, and each place to review.
 - **Which reviews depend on C,** beyond that one sentence about sign-offs. test/against_cgo.py runs the real encoder on over 1,900 random feeds with three C headers, and expects those that can be signed off to come out as the report says with each. test/lookalikes.py tries aliases for C's types in each kind of type argument.
 - **Reading the approved lists:** reading each file that's given, and splitting its lines into keys, pins and sign-offs.

@@ -1,5 +1,6 @@
 #!/usr/bin/env python3
-"""Checks that the audit reads just the files that the go command builds, whatever the settings."""
+"""Checks on every platform, with random settings, that the audit reads just the files that the go
+command builds."""
 import random, re, sys
 from audits import go, go_mod, run, run_program, write
 

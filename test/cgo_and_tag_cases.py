@@ -1,5 +1,6 @@
 #!/usr/bin/env python3
-"""Runs small modules through the built program, where Go's settings decide which files are read."""
+"""Compares whole reports for small modules whose files depend on CGO_ENABLED, or on how tags are
+quoted. cgo_builds.py and random_tags.py try the same rules on random input."""
 from audits import audit, case, check, check_refused
 
 APPROVED = "m.Permit\n  ID = Permit.ID\n"
