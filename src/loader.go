@@ -13,9 +13,12 @@ import (
 )
 
 func Load(
-	moduleFolder, goRoot, goSource string, tagLists []string, hasCgo *bool, names []TypeName,
+	moduleFolder, goRoot, extraGrant string, tagLists []string, hasCgo *bool, names []TypeName,
 ) (Loaded, error) {
-	build := gosource.Build{GoRoot: goRoot, GoSource: goSource, TagLists: tagLists, HasCgo: hasCgo}
+	build := gosource.Build{GoRoot: goRoot, TagLists: tagLists, HasCgo: hasCgo}
+	if extraGrant != goRoot {
+		build.GoRootSrc = &extraGrant
+	}
 	module, err := gosource.Open(moduleFolder, build, isEncodingMethod)
 	if err != nil {
 		return Loaded{}, err

@@ -13,12 +13,14 @@ pub data Loaded { graph: Graph, roots: List<TypeId> }
 
 pub port Loader {
   // Fails on any error in the declarations that it reads, as one could hide a field or a method.
+  // `extra_grant` is the folder that --goroot-src names. A grant can't be optional, so to grant
+  // nothing more, pass `go_root` again.
   load(
     module_folder: grants.Readable,
     go_root: grants.Readable,
-    go_source: grants.Readable,  // Where go_root's src leads if it's a link, or else go_root.
-    tag_lists: [Text],           // Each is written as for `go build -tags`.
-    has_cgo: Bool?,              // If it isn't known, loading fails wherever that matters.
+    extra_grant: grants.Readable,
+    tag_lists: [Text],  // Each is written as for `go build -tags`.
+    has_cgo: Bool?,     // If it isn't known, loading fails wherever that matters.
     names: [TypeName],
   ) readonly -> Loaded fails glue.LibraryError
     guarded claim if succeeds { result.roots.size == names.size }

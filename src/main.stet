@@ -53,11 +53,11 @@ fn has_cgo() -> Bool? {
 
 fn load_types(options: Options, names: [TypeName]) -> Loaded {
   // The sandbox's folders are fixed before main starts, so a path inside --goroot can't be granted.
-  go_source = if options.goroot_src is some(folder) { folder.path() } else { options.goroot.path() }
+  extra = if options.goroot_src is some(folder) { folder.path() } else { options.goroot.path() }
   Loader.load(
     grants.readable(options.module_folder.path()),
     grants.readable(options.goroot.path()),
-    grants.readable(go_source),
+    grants.readable(extra),
     options.tags,
     has_cgo(),
     names,

@@ -1,11 +1,45 @@
 package gosource
 
 import (
+	"cmp"
+	"fmt"
 	"go/ast"
+	"go/build"
 	"go/types"
+	"path"
 	"regexp"
 	"slices"
 )
+
+// listWithoutC lists a package as a build without cgo does, even if "cgo" is among the tags.
+func listWithoutC(context build.Context, source location) (*build.Package, error) {
+	context.CgoEnabled = false
+	context.BuildTags = slices.DeleteFunc(
+		slices.Clone(context.BuildTags), func(tag string) bool { return tag == "cgo" })
+	return context.ImportDir(source.folder(), 0)
+}
+
+// listIfSameWithoutCgo is for a build whose CGO_ENABLED isn't known. It fails if that decides a file.
+func listIfSameWithoutCgo(context build.Context, source location) (*build.Package, error) {
+	context.CgoEnabled = true
+	with, err := context.ImportDir(source.folder(), 0)
+	if !slices.Contains(with.AllTags, "cgo") {
+		return with, err
+	}
+
+	// A listing has its files even if it comes with an error, such as that there are none.
+	context.CgoEnabled = false
+	without, errWithout := context.ImportDir(source.folder(), 0)
+	names := goFilesOf(with)
+	for _, name := range slices.Concat(names, without.GoFiles) {
+		if slices.Contains(names, name) != slices.Contains(without.GoFiles, name) {
+			return nil, fmt.Errorf(
+				"cgo decides whether %s is built, so set CGO_ENABLED to 0 or 1, as in the feed's build",
+				path.Join(source.below, name))
+		}
+	}
+	return with, cmp.Or(err, errWithout)
+}
 
 // go/types gives up on any type that's written with a name from C, even Box[C.int].
 var invalid = types.Type(types.Typ[types.Invalid])

@@ -31,10 +31,10 @@ var platforms = map[string]string{
 
 // A Build has the settings that don't come from this process's environment.
 type Build struct {
-	GoRoot   string
-	GoSource string   // A folder that the sandbox may read, which is GoRoot or where its src leads.
-	TagLists []string // Each is written as for `go build -tags`.
-	HasCgo   *bool    // It's nil if the go command would decide, by looking for a C compiler.
+	GoRoot    string
+	GoRootSrc *string  // What --goroot-src names, or nil. The sandbox may read it.
+	TagLists  []string // Each is written as for `go build -tags`.
+	HasCgo    *bool    // It's nil if the go command would decide, by looking for a C compiler.
 }
 
 // buildContext chooses files as the go command in GoRoot would. go/build reads the other variables
@@ -53,7 +53,9 @@ func buildContext(given Build, flags map[string]string) (build.Context, error) {
 	if slices.Contains(strings.Split(os.Getenv("GOEXPERIMENT"), ","), "jsonv2") {
 		return context, errors.New("GOEXPERIMENT has jsonv2, whose encoder can write other keys")
 	}
-	context.CgoEnabled = given.HasCgo == nil || *given.HasCgo
+	if given.HasCgo != nil {
+		context.CgoEnabled = *given.HasCgo
+	}
 
 	var err error
 	if context.BuildTags, err = buildTags(given.TagLists, flags); err != nil {
