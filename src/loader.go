@@ -5,10 +5,9 @@ import (
 	"encoding/hex"
 	"fmt"
 	"go/types"
-	"reflect"
 	"strings"
-	"unicode"
 
+	"fieldaudit/src/gojson"
 	"fieldaudit/src/gosource"
 )
 
@@ -19,7 +18,7 @@ func Load(
 	if extraGrant != goRoot {
 		build.GoRootSrc = &extraGrant
 	}
-	module, err := gosource.Open(moduleFolder, build, isEncodingMethod)
+	module, err := gosource.Open(moduleFolder, build, gojson.IsEncodingMethod)
 	if err != nil {
 		return Loaded{}, err
 	}
@@ -125,7 +124,7 @@ func (b *graphBuilder) addDeclaration(name *types.TypeName) Int {
 	files, written := []Int{b.addFileOf(name)}, b.module.NamesInDeclaration(name)
 	if named, isNamed := name.Type().(*types.Named); isNamed {
 		for method := range named.Methods() {
-			if isEncodingMethod(method.Name()) {
+			if gojson.IsEncodingMethod(method.Name()) {
 				files = append(files, b.addFileOf(method))
 				written = append(written, b.module.NamesInBody(method)...)
 			}
@@ -154,42 +153,21 @@ func (b *graphBuilder) addFileOf(object types.Object) Int {
 
 func nameOf(t types.Type) string { return types.TypeString(t, (*types.Package).Name) }
 
-var encodingMethods = []struct {
-	name     string
-	isV2Only bool
-}{{"MarshalJSON", false}, {"MarshalText", false}, {"MarshalJSONTo", true}, {"AppendText", true}}
-
-func isEncodingMethod(name string) bool {
-	for _, method := range encodingMethods {
-		if method.name == name {
-			return true
-		}
-	}
-	return false
-}
-
 func (b *graphBuilder) encodersOf(t types.Type) []Encoder {
-	if _, isPointer := t.Underlying().(*types.Pointer); isPointer {
-		return nil
-	}
 	var encoders []Encoder
-	for _, wanted := range encodingMethods {
-		method, called := methodOf(t, wanted.name), CalledAlways
-		if method == nil {
-			method, called = methodOf(types.NewPointer(t), wanted.name), CalledIfAddressable
-		}
-		if method == nil {
-			continue
-		}
-		if wanted.isV2Only || !isMarshaler(method) {
+	for _, method := range gojson.MethodsOf(t) {
+		called := CalledAlways
+		if !method.IsUsable {
 			called = CalledNotAtAll
+		} else if method.NeedsAddress {
+			called = CalledIfAddressable
 		}
 		encoders = append(encoders, Encoder{
-			Method:     wanted.name,
+			Method:     method.Name(),
 			Receiver:   nameOf(method.Signature().Recv().Type()),
-			Position:   b.module.Position(method),
+			Position:   b.module.Position(method.Func),
 			Called:     called,
-			IsPromoted: isPromoted(t, wanted.name),
+			IsPromoted: method.IsPromoted,
 		})
 	}
 	return encoders
@@ -202,9 +180,9 @@ func (b *graphBuilder) upToC(t types.Type, found GoType) UpToC {
 		return UpToC{}
 	}
 	var methods []string
-	for _, method := range encodingMethods {
-		if !method.isV2Only && b.module.MayHideMember(t, method.name) {
-			methods = append(methods, method.name)
+	for _, name := range gojson.CalledMethods {
+		if b.module.MayHideMember(t, name) {
+			methods = append(methods, name)
 		}
 	}
 	return UpToC{
@@ -228,26 +206,6 @@ func (b *graphBuilder) methodSourcesOf(t types.Type, shape Shape) []Int {
 	return sources
 }
 
-// methodOf returns a method in t's method set, which may be a promoted one, or else nil.
-func methodOf(t types.Type, name string) *types.Func {
-	found, _, _ := types.LookupFieldOrMethod(t, false, nil, name)
-	method, _ := found.(*types.Func)
-	return method
-}
-
-func isPromoted(t types.Type, method string) bool {
-	_, route, _ := types.LookupFieldOrMethod(t, true, nil, method)
-	return len(route) > 1
-}
-
-// isMarshaler says whether a method is a func() ([]byte, error).
-func isMarshaler(method *types.Func) bool {
-	results := method.Signature().Results()
-	return method.Signature().Params().Len() == 0 && results.Len() == 2 &&
-		types.Identical(results.At(0).Type(), types.NewSlice(types.Typ[types.Byte])) &&
-		types.Identical(results.At(1).Type(), types.Universe.Lookup("error").Type())
-}
-
 func (b *graphBuilder) shapeOf(t types.Type, isEmbedded bool) Shape {
 	switch t := t.Underlying().(type) {
 	case *types.Basic:
@@ -269,7 +227,7 @@ func (b *graphBuilder) shapeOf(t types.Type, isEmbedded bool) Shape {
 		}
 		return ShapeArray{b.addType(t.Elem())}
 	case *types.Map:
-		if !canBeKey(t.Key()) {
+		if !gojson.CanBeKey(t.Key()) {
 			// The key may be one of C's integers, or have a method that go/types can't see.
 			if t.Key().Underlying() == types.Typ[types.Invalid] ||
 				b.module.MayHideMember(t.Key(), "MarshalText") {
@@ -292,21 +250,12 @@ func (b *graphBuilder) shapeOf(t types.Type, isEmbedded bool) Shape {
 	panic(fmt.Sprintf("no value has the type %s", t))
 }
 
-func canBeKey(t types.Type) bool {
-	basic, isBasic := t.Underlying().(*types.Basic)
-	if isBasic && basic.Info()&(types.IsString|types.IsInteger) != 0 {
-		return true
-	}
-	method := methodOf(t, "MarshalText")
-	return method != nil && isMarshaler(method)
-}
-
 func (b *graphBuilder) addField(field *types.Var, tags string) Int {
 	typeID := b.addTypeAs(field.Type(), field.Embedded())
 	b.graph.Fields = append(b.graph.Fields, Field{
 		Name:       field.Name(),
 		TypeID:     typeID,
-		Tag:        jsonTag(tags),
+		Tag:        tagOf(tags),
 		IsExported: field.Exported(),
 		IsEmbedded: field.Embedded(),
 		Position:   b.module.Position(field),
@@ -314,23 +263,13 @@ func (b *graphBuilder) addField(field *types.Var, tags string) Int {
 	return len(b.graph.Fields) - 1
 }
 
-// jsonTag is on this side because a valid name depends on Go's version of Unicode.
-func jsonTag(tags string) Tag {
-	tag := reflect.StructTag(tags).Get("json")
-	if tag == "-" {
+func tagOf(tags string) Tag {
+	switch name, isSkipped := gojson.ReadTag(tags); {
+	case isSkipped:
 		return TagSkipped{}
-	}
-	name, _, _ := strings.Cut(tag, ",")
-	if name == "" || strings.ContainsFunc(name, spoilsName) {
+	case name == "":
 		return TagUnnamed{}
+	default:
+		return TagNamed{name}
 	}
-	return TagNamed{name}
-}
-
-// spoilsName says whether encoding/json ignores a tag's name that has c in it.
-func spoilsName(c rune) bool {
-	if ' ' <= c && c <= '~' {
-		return strings.ContainsRune("\\\"'`", c)
-	}
-	return !unicode.IsLetter(c) && !unicode.IsDigit(c)
 }
