@@ -1,14 +1,15 @@
-// The Go side of loader.stet, which copies what go/types found into a Graph.
+// The Go side of loader.stet. It copies into a Graph what go/types and the packages beside it find.
 package main
 
 import (
 	"encoding/hex"
 	"fmt"
 	"go/types"
-	"strings"
 
+	"fieldaudit/src/coverage"
 	"fieldaudit/src/gojson"
 	"fieldaudit/src/gosource"
+	"fieldaudit/src/typeids"
 )
 
 func Load(
@@ -22,12 +23,7 @@ func Load(
 	if err != nil {
 		return Loaded{}, err
 	}
-	builder := graphBuilder{
-		module:         module,
-		known:          map[any][]knownType{},
-		declarationIDs: map[*types.TypeName]Int{},
-		fileIDs:        map[*gosource.File]Int{},
-	}
+	builder := graphBuilder{module: module, ids: typeids.NewTable(), covered: coverage.NewIndex(module)}
 	var roots []Int
 	for _, name := range names {
 		root, err := module.Lookup(name.ImportPath, name.Name)
@@ -36,119 +32,52 @@ func Load(
 		}
 		roots = append(roots, builder.addType(root))
 	}
-	return Loaded{Graph: builder.graph, Roots: roots}, nil
+	return Loaded{Graph: builder.graph(), Roots: roots}, nil
 }
 
 type graphBuilder struct {
-	module *gosource.Module
-	graph  Graph
-	known  map[any][]knownType // By bucketOf.
-
-	declarationIDs map[*types.TypeName]Int
-	fileIDs        map[*gosource.File]Int
+	module  *gosource.Module
+	ids     *typeids.Table
+	covered *coverage.Index
+	types   []GoType // By id.
+	fields  []Field
 }
 
-type knownType struct {
-	goType types.Type
-	id     Int
-}
-
-// bucketOf gives the same key to the types that have to share an id if they're identical. go/types
-// can make several objects for one instance of a generic type. And encoding/json notices when it
-// lifts from the same struct twice, even if that was written out twice. Any other struct keeps an
-// id of its own, so that its fields keep their positions.
-func bucketOf(t types.Type, isEmbedded bool) any {
-	switch t := t.(type) {
-	case *types.Named:
-		return t.Origin()
-	case *types.Struct:
-		if isEmbedded {
-			var names []string
-			for field := range t.Fields() {
-				names = append(names, field.Name())
-			}
-			return strings.Join(names, " ")
-		}
-	case *types.Pointer:
-		if isEmbedded {
-			return embeddedPointer{t}
-		}
+func (b *graphBuilder) graph() Graph {
+	graph := Graph{Types: b.types, Fields: b.fields}
+	for _, declaration := range b.covered.Declarations {
+		graph.Declarations = append(graph.Declarations, Declaration(declaration))
 	}
-	return t
+	for _, file := range b.covered.Files {
+		hash := hex.EncodeToString(file.SHA256[:])
+		graph.Files = append(graph.Files, SourceFile{Name: file.Name, Sha256: hash})
+	}
+	return graph
 }
-
-type embeddedPointer struct{ *types.Pointer }
 
 func (b *graphBuilder) addType(t types.Type) Int { return b.addTypeAs(t, false) }
 
 func (b *graphBuilder) addTypeAs(t types.Type, isEmbedded bool) Int {
 	t = types.Unalias(t)
-	bucket := bucketOf(t, isEmbedded)
-	for _, known := range b.known[bucket] {
-		if types.Identical(known.goType, t) {
-			return known.id
-		}
-	}
-
-	// The id is reserved first, since the type's parts may refer back to it.
-	id := len(b.graph.Types)
-	b.known[bucket] = append(b.known[bucket], knownType{t, id})
-	b.graph.Types = append(b.graph.Types, GoType{Name: nameOf(t), Encoders: b.encodersOf(t)})
-	shape := b.shapeOf(t, isEmbedded)
-	b.graph.Types[id].Shape = shape
-	b.graph.Types[id].UpToC = b.upToC(t, b.graph.Types[id])
-	if _, isNamed := t.(*types.Named); isNamed {
-		b.graph.Types[id].Declarations = b.addDeclarations(gosource.NamesInType(t))
-		b.graph.Types[id].HasInvalidPart = gosource.HasInvalidPart(t)
+	id, isNew := b.ids.IDOf(t, isEmbedded)
+	if isNew {
+		// Its place is kept first, since its parts come after it, and may refer back to it.
+		b.types = append(b.types, GoType{})
+		found := b.describe(t, isEmbedded)
+		b.types[id] = found
 	}
 	return id
 }
 
-// addDeclarations leaves out the types that have no file, such as error.
-func (b *graphBuilder) addDeclarations(names []*types.TypeName) []Int {
-	var ids []Int
-	for _, name := range names {
-		if b.module.IsDeclared(name) {
-			ids = append(ids, b.addDeclaration(name))
-		}
+// describe adds the types and the fields that t leads to, and returns its own entry.
+func (b *graphBuilder) describe(t types.Type, isEmbedded bool) GoType {
+	found := GoType{Name: nameOf(t), Encoders: b.encodersOf(t), Shape: b.shapeOf(t, isEmbedded)}
+	found.UpToC = b.upToC(t, found)
+	if named, isNamed := t.(*types.Named); isNamed {
+		found.Declarations = b.covered.Add(named)
+		found.HasInvalidPart = gosource.HasInvalidPart(named)
 	}
-	return ids
-}
-
-func (b *graphBuilder) addDeclaration(name *types.TypeName) Int {
-	if id, isKnown := b.declarationIDs[name]; isKnown {
-		return id
-	}
-
-	// A promoted method needs no search, as it's declared for a type that this one names.
-	files, written := []Int{b.addFileOf(name)}, b.module.NamesInDeclaration(name)
-	if named, isNamed := name.Type().(*types.Named); isNamed {
-		for method := range named.Methods() {
-			if gojson.IsEncodingMethod(method.Name()) {
-				files = append(files, b.addFileOf(method))
-				written = append(written, b.module.NamesInBody(method)...)
-			}
-		}
-	}
-
-	id := len(b.graph.Declarations)
-	b.declarationIDs[name] = id
-	b.graph.Declarations = append(b.graph.Declarations, Declaration{Files: files})
-	names := b.addDeclarations(written)
-	b.graph.Declarations[id].Names = names
-	return id
-}
-
-func (b *graphBuilder) addFileOf(object types.Object) Int {
-	file := b.module.FileOf(object)
-	id, isKnown := b.fileIDs[file]
-	if !isKnown {
-		id = len(b.graph.Files)
-		b.fileIDs[file] = id
-		hash := hex.EncodeToString(file.SHA256[:])
-		b.graph.Files = append(b.graph.Files, SourceFile{Name: file.Name, Sha256: hash})
-	}
-	return id
+	return found
 }
 
 func nameOf(t types.Type) string { return types.TypeString(t, (*types.Package).Name) }
@@ -198,7 +127,7 @@ func (b *graphBuilder) methodSourcesOf(t types.Type, shape Shape) []Int {
 	var sources []Int
 	for i, id := range fields.Value {
 		field := t.Underlying().(*types.Struct).Field(i)
-		isLifted := b.graph.Fields[id].Tag == TagUnnamed{} && !types.IsInterface(field.Type())
+		isLifted := b.fields[id].Tag == TagUnnamed{} && !types.IsInterface(field.Type())
 		if field.Embedded() && !isLifted && b.module.HasUnknownMembers(field.Type()) {
 			sources = append(sources, id)
 		}
@@ -252,7 +181,7 @@ func (b *graphBuilder) shapeOf(t types.Type, isEmbedded bool) Shape {
 
 func (b *graphBuilder) addField(field *types.Var, tags string) Int {
 	typeID := b.addTypeAs(field.Type(), field.Embedded())
-	b.graph.Fields = append(b.graph.Fields, Field{
+	b.fields = append(b.fields, Field{
 		Name:       field.Name(),
 		TypeID:     typeID,
 		Tag:        tagOf(tags),
@@ -260,7 +189,7 @@ func (b *graphBuilder) addField(field *types.Var, tags string) Int {
 		IsEmbedded: field.Embedded(),
 		Position:   b.module.Position(field),
 	})
-	return len(b.graph.Fields) - 1
+	return len(b.fields) - 1
 }
 
 func tagOf(tags string) Tag {
