@@ -1,7 +1,7 @@
 // Expands a published type into every key that its JSON can have.
 import ./encoding_rules { shape_of }
 import ./expansion_rules {
-  accounts_for, covers, dropped_is_real, has_key, is_endless, is_listed, is_opened, is_real_key,
+  accounts_for, subsumes, dropped_is_real, has_key, is_endless, is_listed, is_expanded, is_real_key,
   is_repeated, key_is_real, lists_nothing_false, stands_in_for,
 }
 import ./go_types { Chain, Graph, TypeId }
@@ -71,7 +71,7 @@ pub fn expand(graph: Graph, root: TypeId) -> Expansion {
   // Neither of those hides anything. However deep a value is, one with all of its keys is listed.
   claim every place: Place {
     if is_reached(graph, root, place) {
-      any listed in result.places { covers(listed, place) and is_listed(graph, result, listed) }
+      any listed in result.places { subsumes(listed, place) and is_listed(graph, result, listed) }
     }
   }
 
@@ -127,7 +127,7 @@ fn Walk.visit_object(edit self, graph: Graph, place: Place) {
   proved require encloses(@found, @enclosing, place) and @found.places.has(place)
   claim @root == old @root and lists_nothing_false(graph, @root, @found)
   claim @enclosing == old @enclosing and advances(graph, old @found, @found)
-  claim is_opened(graph, @found, place) or is_repeated(@found, place)
+  claim is_expanded(graph, @found, place) or is_repeated(@found, place)
 
   if @enclosing.first_where(outer => place.repeats(outer)) is some(outer) {
     @found.keys.push(Key { path: place.path + [:repeat], chain: place.chain, repeats: outer.path })
@@ -161,7 +161,7 @@ fn Walk.visit_members(edit self, graph: Graph, place: Place) {
 
   claim @root == old @root and lists_nothing_false(graph, @root, @found)
   claim @enclosing == old @enclosing and advances(graph, old @found, @found)
-  claim is_opened(graph, @found, place)
+  claim is_expanded(graph, @found, place)
 
   lifting.Flattened { members, embedded } = lifting.flatten(graph, place.type_id)
   for at, source in embedded {

@@ -83,7 +83,7 @@ pub spec fn accounts_for(graph: Graph, found: Expansion, outer: Place, at: Int) 
 }
 
 // Whether all that's directly in a map or a struct is listed, with the types that it depends on.
-pub spec fn is_opened(graph: Graph, found: Expansion, outer: Place) -> Bool {
+pub spec fn is_expanded(graph: Graph, found: Expansion, outer: Place) -> Bool {
   opaque
   if shape_of(graph, outer.type_id) is :map(key, _) {
     return (any inner in found.places { holds(graph, outer, inner) and has_key(found, inner) })
@@ -102,16 +102,16 @@ pub spec fn is_opened(graph: Graph, found: Expansion, outer: Place) -> Bool {
 }
 
 // Whether the encoder writes no key for `place` that it doesn't write for `listed`.
-pub spec fn covers(listed: Place, place: Place) -> Bool {
+pub spec fn subsumes(listed: Place, place: Place) -> Bool {
   listed.used_as is :value
     and listed.type_id == place.type_id
     and (place.is_addressable or not listed.is_addressable)
 }
 
-// Whether a ** at `place` names an object further out that covers it.
+// Whether a ** at `place` names an object further out that subsumes it.
 pub spec fn is_repeated(found: Expansion, place: Place) -> Bool {
   any outer in found.places {
-    covers(outer, place)
+    subsumes(outer, place)
       and outer.path.is_prefix_of(place.path)
       and outer.path.size < place.path.size
       and any key in found.keys {
@@ -133,7 +133,7 @@ pub spec fn stands_in_for(key: Key, path: [Step]) -> Bool {
 pub spec fn is_listed(graph: Graph, found: Expansion, place: Place) -> Bool {
   found.places.has(place)
     and if is_object(graph, place.type_id) and not calls_method(graph, place) {
-      is_opened(graph, found, place)
+      is_expanded(graph, found, place)
     }
 }
 

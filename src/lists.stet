@@ -8,7 +8,7 @@ type Keys = Map<KeyPath, Scope>
 // What a list can say about a published type. Together, these decide which keys it approves.
 type Fact = is_named | has_key(KeyPath) | is_pinned(KeyPath) | has_pin(KeyPath, Text)
 
-spec fn holds(keys: Keys, fact: Fact) -> Bool {
+spec fn has_fact(keys: Keys, fact: Fact) -> Bool {
   match fact {
     :is_named => true
     :has_key(path) => keys.has(path)
@@ -18,11 +18,11 @@ spec fn holds(keys: Keys, fact: Fact) -> Bool {
 }
 
 spec fn says(listed: [Approval], name: TypeName, fact: Fact) -> Bool {
-  any approval in listed { approval.type_name == name and holds(approval.keys, fact) }
+  any approval in listed { approval.type_name == name and has_fact(approval.keys, fact) }
 }
 
 spec fn has_gathered(by_type: Map<TypeName, Keys>, name: TypeName, fact: Fact) -> Bool {
-  by_type.get(name) is some(keys) and holds(keys, fact)
+  by_type.get(name) is some(keys) and has_fact(keys, fact)
 }
 
 // Types, keys, pins and stamps are each kept once, in the order that they first come.
@@ -104,7 +104,7 @@ fn add_approvals(edit by_type: Map<TypeName, Keys>, take more: List<Approval>) {
 // A key that's pinned on either side is pinned, or a bare line in another list would void its pins.
 fn add_keys(edit keys: Keys, more: Keys) {
   claim every fact: Fact {
-    holds(keys, fact) == (holds(old keys, fact) or holds(more, fact))
+    has_fact(keys, fact) == (has_fact(old keys, fact) or has_fact(more, fact))
   }
 
   for path, scope in more {
@@ -114,7 +114,7 @@ fn add_keys(edit keys: Keys, more: Keys) {
         :has_key(asked) | :is_pinned(asked) | :has_pin(asked, _) => not _rest.has(asked)
       }
 
-      holds(keys, fact) == (holds(old keys, fact) or (is_done and holds(more, fact)))
+      has_fact(keys, fact) == (has_fact(old keys, fact) or (is_done and has_fact(more, fact)))
     }
 
     edit kept = keys.get_or_insert(path, :any_field)

@@ -110,7 +110,7 @@ func (b *graphBuilder) upToC(t types.Type, found GoType) UpToC {
 	}
 	var methods []string
 	for _, name := range gojson.CalledMethods {
-		if b.module.MayHideMember(t, name) {
+		if b.module.IsMemberUpToC(t, name) {
 			methods = append(methods, name)
 		}
 	}
@@ -159,7 +159,7 @@ func (b *graphBuilder) shapeOf(t types.Type, isEmbedded bool) Shape {
 		if !gojson.CanBeKey(t.Key()) {
 			// The key may be one of C's integers, or have a method that go/types can't see.
 			if t.Key().Underlying() == types.Typ[types.Invalid] ||
-				b.module.MayHideMember(t.Key(), "MarshalText") {
+				b.module.IsMemberUpToC(t.Key(), "MarshalText") {
 				return ShapeOpaque{OpacityFromC}
 			}
 			return ShapeOpaque{OpacityUnsupported}

@@ -1,7 +1,8 @@
 // What the walk in expansion.stet keeps true as it goes, and why that leaves nothing out.
 import ./expansion { Expansion, Place }
 import ./expansion_rules {
-  accounts_for, covers, is_endless, is_listed, is_opened, is_repeated, stands_in_for, wrapped_type,
+  accounts_for, subsumes, is_endless, is_listed, is_expanded, is_repeated, stands_in_for,
+  wrapped_type,
 }
 import ./go_types { Graph, TypeId }
 import ./routes { Route, calls_method, flattened, holds, is_object, is_reached, is_route, leads_to }
@@ -11,7 +12,7 @@ pub spec fn is_finished(graph: Graph, found: Expansion, place: Place) -> Bool {
   opaque
   if place.used_as is not :value or calls_method(graph, place) { return true }
   if is_object(graph, place.type_id) {
-    return is_opened(graph, found, place) or is_repeated(found, place)
+    return is_expanded(graph, found, place) or is_repeated(found, place)
   }
 
   if wrapped_type(graph, place.type_id) is none { return true }
@@ -22,7 +23,7 @@ pub spec fn is_finished(graph: Graph, found: Expansion, place: Place) -> Bool {
 
 pub spec fn is_visited(graph: Graph, found: Expansion, place: Place) -> Bool {
   found.places.has(place)
-    or (is_endless(graph, place.type_id) and any listed in found.places { covers(listed, place) })
+    or (is_endless(graph, place.type_id) and any listed in found.places { subsumes(listed, place) })
 }
 
 pub spec fn extends(before: Expansion, after: Expansion) -> Bool {
@@ -71,9 +72,9 @@ pub proof fn stays_accounted(
   claim accounts_for(graph, after, place, at)
 }
 
-pub proof fn stays_opened(graph: Graph, before: Expansion, after: Expansion, place: Place) {
-  require extends(before, after), is_opened(graph, before, place)
-  claim is_opened(graph, after, place)
+pub proof fn stays_expanded(graph: Graph, before: Expansion, after: Expansion, place: Place) {
+  require extends(before, after), is_expanded(graph, before, place)
+  claim is_expanded(graph, after, place)
 
   prove every at in 0..flattened(graph, place.type_id).members.size {
     if accounts_for(graph, before, place, at) { accounts_for(graph, after, place, at) }
@@ -84,7 +85,7 @@ pub proof fn stays_finished(graph: Graph, before: Expansion, after: Expansion, p
   require extends(before, after), is_finished(graph, before, place)
   claim is_finished(graph, after, place)
 
-  if is_opened(graph, before, place) { stays_opened(graph, before, after, place) }
+  if is_expanded(graph, before, place) { stays_expanded(graph, before, after, place) }
 }
 
 pub proof fn advances_on(graph: Graph, first: Expansion, second: Expansion, third: Expansion) {
@@ -108,21 +109,21 @@ spec fn is_in_repeat(found: Expansion, place: Place) -> Bool {
   any key in found.keys { stands_in_for(key, place.path) }
 }
 
-spec fn is_covered(graph: Graph, found: Expansion, place: Place) -> Bool {
-  any listed in found.places { covers(listed, place) and is_listed(graph, found, listed) }
+spec fn is_subsumed(graph: Graph, found: Expansion, place: Place) -> Bool {
+  any listed in found.places { subsumes(listed, place) and is_listed(graph, found, listed) }
 }
 
-// Each ** names a shorter path, so following them ends at an object that was opened.
+// Each ** names a shorter path, so following them ends at an object that was expanded.
 proof fn repeats_end(graph: Graph, root: TypeId, found: Expansion, listed: Place) {
   require is_complete(graph, root, found), found.places.has(listed), listed.used_as is :value
   decreases listed.path.size
-  claim is_covered(graph, found, listed)
+  claim is_subsumed(graph, found, listed)
   claim is_listed(graph, found, listed) or is_in_repeat(found, listed)
 
   if not is_listed(graph, found, listed) {
     prove every outer in found.places {
-      if covers(outer, listed) and outer.path.size < listed.path.size {
-        is_covered(graph, found, listed)
+      if subsumes(outer, listed) and outer.path.size < listed.path.size {
+        is_subsumed(graph, found, listed)
       }
     } by {
       repeats_end(graph, root, found, outer)
@@ -130,7 +131,7 @@ proof fn repeats_end(graph: Graph, root: TypeId, found: Expansion, listed: Place
   }
 }
 
-// The step that the encoder takes from `outer` was also taken from any place that covers it.
+// The step that the encoder takes from `outer` was also taken from any place that subsumes it.
 proof fn step_was_taken(
   graph: Graph,
   root: TypeId,
@@ -139,14 +140,14 @@ proof fn step_was_taken(
   outer: Place,
   inner: Place,
 ) {
-  require is_complete(graph, root, found), is_listed(graph, found, listed), covers(listed, outer)
+  require is_complete(graph, root, found), is_listed(graph, found, listed), subsumes(listed, outer)
   require leads_to(graph, outer, inner)
-  claim any next in found.places { covers(next, inner) }
+  claim any next in found.places { subsumes(next, inner) }
   claim if listed == outer { found.places.has(inner) or is_endless(graph, inner.type_id) }
 }
 
 spec fn is_not_missed(graph: Graph, found: Expansion, place: Place) -> Bool {
-  is_covered(graph, found, place)
+  is_subsumed(graph, found, place)
     and (is_listed(graph, found, place)
       or is_endless(graph, place.type_id)
       or is_in_repeat(found, place))
@@ -166,15 +167,15 @@ proof fn next_is_not_missed(
   claim is_not_missed(graph, found, inner) and inner.used_as is :value
 
   prove every listed in found.places {
-    if covers(listed, outer) and is_listed(graph, found, listed) {
-      any next in found.places { covers(next, inner) }
+    if subsumes(listed, outer) and is_listed(graph, found, listed) {
+      any next in found.places { subsumes(next, inner) }
     }
   } by {
     step_was_taken(graph, root, found, listed, outer, inner)
   }
 
   prove every next in found.places {
-    if covers(next, inner) { is_covered(graph, found, inner) }
+    if subsumes(next, inner) { is_subsumed(graph, found, inner) }
   } by {
     repeats_end(graph, root, found, next)
   }

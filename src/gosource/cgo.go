@@ -49,9 +49,9 @@ func (m *Module) HasUnknownMembers(t types.Type) bool {
 	return m.importsC && slices.ContainsFunc(slices.Concat(embeddedByDepth(t)...), isUnknown)
 }
 
-// MayHideMember says whether t may get a method or a field of this name that go/types can't see,
-// from a place that's no deeper than any that it can see.
-func (m *Module) MayHideMember(t types.Type, name string) bool {
+// IsMemberUpToC says whether C could add, cancel or outrank t's method or field of this name. It can
+// if t may get one that go/types can't see, from a place that's no deeper than any that it can see.
+func (m *Module) IsMemberUpToC(t types.Type, name string) bool {
 	if !m.HasUnknownMembers(t) {
 		return false
 	}
