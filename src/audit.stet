@@ -1,5 +1,4 @@
 // Compares a published type's keys with its approved ones, and decides whether the audit passes.
-import unicode
 import ./approvals { Approval }
 import ./encoding_rules { shape_of }
 import ./expansion { Dropped, Expansion, Key, Place }
@@ -14,6 +13,7 @@ import ./routes {
   calls_method, cancels, flattened, is_object, is_reached, leads_to, shapes_keys_of,
 }
 import ./sign_offs { Ledger }
+import ./tables
 
 // `unmatched_pins` has the key's pins if none of them matches it.
 pub data CheckedKey { key: Key, is_approved: Bool, unmatched_pins: List<Text> = [] }
@@ -181,8 +181,8 @@ fn check(graph: Graph, approval: Approval, key: Key) -> CheckedKey {
 fn pin_of(graph: Graph, type_name: TypeName, key: Key) -> Text {
   if key.repeats is some(outer) { return key_paths.object_text(outer) }
 
-  // The list may have a tab among a type's arguments, which the report's table replaces.
-  unicode.format_table([[graph.selector(type_name.name, key.chain)]], []).trim_end()
+  // The list may have a tab among a type's arguments. A pin is trimmed when it's read.
+  tables.as_printed(graph.selector(type_name.name, key.chain)).trim_end()
 }
 
 pub type Verdict = passed | needs_review | failed

@@ -1,11 +1,11 @@
 // Writes audits out for a person to read: a table for each published type, and then a summary.
-import unicode
 import ./audit { Audit, CheckedKey, Verdict }
 import ./expansion { Dropped, Use }
 import ./go_types { Called, Encoder, FieldId, GoType, Graph, Opacity }
 import ./key_paths { Step }
 import ./reviews { Obstacle, Review }
 import ./sign_offs { Ledger, Standing }
+import ./tables
 
 // A status, a key and an explanation.
 type Row = List<Text>
@@ -21,7 +21,7 @@ pub fn section(graph: Graph, audited: Audit, ledger: Ledger) -> Text {
     + audited.to_review.flat_map(review => writer.review_rows(review))
     + audited.unused.map(path => row("unused", path, "approved, but no field was found for it"))
 
-  "{audited.type_name.import_path}.{writer.root}\n{unicode.format_table(rows, [])}"
+  "{audited.type_name.import_path}.{writer.root}\n{tables.format(rows)}"
 }
 
 fn row(status: Str, path: [Step], explanation: Str) -> Row {

@@ -2,8 +2,8 @@
 import codec
 import graph as graphs
 import sha256
-import unicode
 import ./go_types { DeclarationId, FileId, Graph, TypeId }
+import ./tables
 
 const digit_count = 16
 
@@ -12,7 +12,7 @@ pub data Stamp { digits: Text, files: List<Text> }
 
 pub fn of_type(graph: Graph, id: TypeId) -> Stamp {
   files = covered_files(graph, id)
-    .map(at => (as_printed(graph.file(at).name), graph.file(at).sha256))
+    .map(at => (tables.as_printed(graph.file(at).name), graph.file(at).sha256))
     .sorted()
   listing = files.map(((name, hash)) => "{hash}  {name}\n").join("")
   Stamp {
@@ -24,9 +24,6 @@ pub fn of_type(graph: Graph, id: TypeId) -> Stamp {
 pub fn is_well_formed(digits: Str) -> Bool {
   digits.size == digit_count and digits.bytes.all(byte => byte is '0'..='9' | 'a'..='f')
 }
-
-// The report's table replaces a tab or a newline in a file's name.
-fn as_printed(name: Str) -> Text { unicode.format_table([[name]], []).trim_suffix("\n") }
 
 fn covered_files(graph: Graph, id: TypeId) -> Set<FileId> {
   claim every file: FileId {
