@@ -44,14 +44,12 @@ pub table Mistake | message: LogLine {
   bad_stamp       | "expected a stamp of 16 lowercase hex digits after the ="
 }
 
-pub type Error = at_line(Int, Mistake) | no_types
+pub type Error = at_line(Int, Mistake)
 
 pub Error is Shown {
   fn text(self) -> LogLine {
-    match self {
-      :at_line(number, mistake) => "line {number}: {mistake.message}"
-      :no_types => "it names no type, so there's nothing to audit"
-    }
+    :at_line(number, mistake) = self
+    "line {number}: {mistake.message}"
   }
 }
 

@@ -25,6 +25,12 @@ spec fn has_gathered(by_type: Map<TypeName, Keys>, name: TypeName, fact: Fact) -
   by_type.get(name) is some(keys) and has_fact(keys, fact)
 }
 
+pub data NoTypes {}
+
+pub NoTypes is Shown {
+  fn text(self) -> LogLine { "it names no type, so there's nothing to audit" }
+}
+
 // Types, keys, pins and stamps are each kept once, in the order that they first come.
 pub fn combine(take lists: List<ApprovedList>) -> ApprovedList {
   // Lists that were emptied by mistake can't pass as a clean audit.
@@ -70,7 +76,7 @@ pub fn combine(take lists: List<ApprovedList>) -> ApprovedList {
     add_approvals(edit by_type, list.approvals)
   }
 
-  if by_type.is_empty() { fail approvals.Error.no_types }
+  if by_type.is_empty() { fail NoTypes {} }
   var combined = List<Approval>()
   for (type_name, keys) in take by_type.into_list() { combined.push(Approval { type_name, keys }) }
   ApprovedList { approvals: combined, sign_offs }

@@ -48,8 +48,8 @@ test "a bare key in one list doesn't void a pin in another" {
   expect written(combined([pinned, bare])) == pinned
 }
 
-expect combined([each("", "# a.B\n", "reviewed m.T = {stamp}")]) fails approvals.Error.no_types
-expect combined(["reviewed m.T = {stamp}", "", "# a.B\n"]) fails approvals.Error.no_types
+expect combined([each("", "# a.B\n", "reviewed m.T = {stamp}")]) fails NoTypes {}
+expect combined(["reviewed m.T = {stamp}", "", "# a.B\n"]) fails NoTypes {}
 
 fn loaded(texts: [Str]) -> Text {
   load_order(texts.map(text => approvals.parse(text))).map(type_name => type_name.name).join("")
