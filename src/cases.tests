@@ -29,7 +29,9 @@ pub fn audited(folder: Str, name: Str, keys: [Str]) -> Audit {
 }
 
 // A ledger in which no review is signed off.
-pub fn unsigned() -> Ledger { sign_offs.judge(load("builds", "T").graph, [], Map()) }
+pub fn unsigned() -> Ledger {
+  sign_offs.judge(Graph { types: [], fields: [], declarations: [], files: [] }, [], Map())
+}
 
 pub fn Case.declared_names(self) -> List<Text> { @declared_fields().map(field => field.name) }
 
