@@ -29,21 +29,29 @@ pub data GoType {
   // `declarations` may lack some of the types written there.
   has_invalid_part: Bool = false,
 
-  // It's filled in only for a type that has an encoding method or may get one, since no other could
-  // be signed off.
-  up_to_c: UpToC = UpToC {},
+  // It's none if C can change nothing. It's only worked out for a type that has an encoding method
+  // or may get one, since no other could be signed off.
+  up_to_c: UpToC? = none,
 }
 
 // What C could change about a type. go/types gives up on any type that mentions C, even Box[C.int],
 // so it can't see the fields and methods that one has.
 pub data UpToC {
-  methods: List<Text> = [],  // The encoding methods that C could add, cancel or outrank.
-  fields: Bool = false,      // It comes from C, or embeds such a type at any depth.
-  is_string: Bool = false,   // If it is one, then as a map's key it's written without its method.
+  methods: List<Text>,  // The encoding methods that C could add, cancel or outrank.
+  fields: Bool,         // It comes from C, or embeds such a type at any depth.
+  is_string: Bool,      // If it is one, then as a map's key it's written without its method.
 
   // The embedded fields that may bring it an encoding method from C. A struct whose fields are
   // lifted isn't among them, since it gets a review of its own.
-  method_sources: List<FieldId> = [],
+  method_sources: List<FieldId>,
+}
+
+pub fn GoType.is_method_up_to_c(self, method: Str) -> Bool {
+  @up_to_c is some(c) and c.methods.has(method)
+}
+
+pub fn GoType.method_sources(self) -> [FieldId] {
+  if @up_to_c is some(c) { c.method_sources } else { [] }
 }
 
 // Built-in types don't count.
@@ -68,7 +76,7 @@ pub type Called =
   | not_at_all      // It has the wrong signature, or only encoding/json/v2 knows it.
 
 pub fn GoType.is_sure_to_call(self, encoder: Encoder, is_addressable: Bool) -> Bool {
-  not @up_to_c.methods.has(encoder.method) and match encoder.called {
+  not @is_method_up_to_c(encoder.method) and match encoder.called {
     :always => true
     :if_addressable => is_addressable
     :not_at_all => false

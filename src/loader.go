@@ -103,10 +103,10 @@ func (b *graphBuilder) encodersOf(t types.Type) []Encoder {
 }
 
 // upToC needs the shape and the encoders that were found for t.
-func (b *graphBuilder) upToC(t types.Type, found GoType) UpToC {
+func (b *graphBuilder) upToC(t types.Type, found GoType) *UpToC {
 	sources := b.methodSourcesOf(t, found.Shape)
 	if len(found.Encoders) == 0 && len(sources) == 0 {
-		return UpToC{}
+		return nil
 	}
 	var methods []string
 	for _, name := range gojson.CalledMethods {
@@ -114,12 +114,12 @@ func (b *graphBuilder) upToC(t types.Type, found GoType) UpToC {
 			methods = append(methods, name)
 		}
 	}
-	return UpToC{
-		Methods:       methods,
-		Fields:        b.module.HasUnknownMembers(t) || found.Shape == ShapeOpaque{OpacityFromC},
-		IsString:      b.module.MayBeCString(t),
-		MethodSources: sources,
+	fields := b.module.HasUnknownMembers(t) || found.Shape == ShapeOpaque{OpacityFromC}
+	isString := b.module.MayBeCString(t)
+	if len(sources) == 0 && len(methods) == 0 && !fields && !isString {
+		return nil
 	}
+	return &UpToC{Methods: methods, Fields: fields, IsString: isString, MethodSources: sources}
 }
 
 func (b *graphBuilder) methodSourcesOf(t types.Type, shape Shape) []Int {

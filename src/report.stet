@@ -113,7 +113,7 @@ fn standing_rows(name: Str, standing: Standing) -> List<Row> {
 
 fn encoder_rows(subject: Str, go_type: GoType, encoder: Encoder) -> List<Row> {
   method = "({encoder.receiver}).{encoder.method} ({encoder.position})"
-  ending = caveat(encoder.called, is_up_to_c: go_type.up_to_c.methods.has(encoder.method))
+  ending = caveat(encoder.called, is_up_to_c: go_type.is_method_up_to_c(encoder.method))
   var rows: List<Row> = [detail("{subject} has the method {method}{ending}")]
   if encoder.is_promoted and encoder.called is not :not_at_all {
     rows.push(detail("that method comes from an embedded field, and leaves out the other fields"))

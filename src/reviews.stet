@@ -19,7 +19,7 @@ pub fn Review.can_be_signed_off(self) -> Bool { @obstacle is none }
 
 pub spec fn needs_review(go_type: GoType) -> Bool {
   go_type.encoders.size > 0
-    or go_type.up_to_c.method_sources.size > 0
+    or (go_type.up_to_c is some(c) and c.method_sources.size > 0)
     or go_type.shape is :opaque(_)
 }
 
@@ -45,7 +45,9 @@ pub fn find(graph: Graph, places: [Place]) -> List<Review> {
 
   // Where C's fields could reach the feed, the review says so, whatever methods the type has.
   claim every review in result {
-    if graph.types.get(Int(review.place.type_id)) is some(go_type) and go_type.up_to_c.fields {
+    if graph.types.get(Int(review.place.type_id)) is some(go_type)
+        and go_type.up_to_c is some(c)
+        and c.fields {
       is_opaque_or_up_to_c(review) or match review.place.used_as {
         :value => calls_method(graph, review.place)
         :embedded => false
@@ -63,7 +65,7 @@ pub fn find(graph: Graph, places: [Place]) -> List<Review> {
 }
 
 fn review_of(place: Place, go_type: GoType) -> Review? {
-  may_have_method = not go_type.encoders.is_empty() or not go_type.up_to_c.method_sources.is_empty()
+  may_have_method = not go_type.encoders.is_empty() or not go_type.method_sources().is_empty()
   if not may_have_method and go_type.shape is not :opaque(_) { return none }
 
   encoders = encoders_to_read(go_type)
@@ -87,7 +89,7 @@ fn is_always_called(go_type: GoType, encoder: Encoder) -> Bool {
 fn obstacle_at(place: Place, go_type: GoType, encoders: [Encoder]) -> Obstacle? {
   if not encoders.any(encoder => is_always_called(go_type, encoder)) {
     if go_type.shape is :opaque(opacity) { return :opaque(opacity) }
-    sources = go_type.up_to_c.method_sources
+    sources = go_type.method_sources()
     if not sources.is_empty() { return :method_from_c(sources) }
   }
 
@@ -97,7 +99,7 @@ fn obstacle_at(place: Place, go_type: GoType, encoders: [Encoder]) -> Obstacle? 
 }
 
 fn depends_on_c(place: Place, go_type: GoType) -> Bool {
-  c = go_type.up_to_c
+  c = go_type.up_to_c else return false
   match place.used_as {
     :embedded => not c.methods.is_empty() or c.fields
     :map_key => c.methods.has("MarshalText") or c.is_string

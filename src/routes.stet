@@ -36,7 +36,7 @@ pub spec fn calls_method(graph: Graph, place: Place) -> Bool {
   go_type = graph.types.get(Int(place.type_id)) else return false
   any encoder in go_type.encoders {
     (encoder.called is :always or (encoder.called is :if_addressable and place.is_addressable))
-      and not go_type.up_to_c.methods.has(encoder.method)
+      and not (go_type.up_to_c is some(c) and c.methods.has(encoder.method))
   }
 }
 

@@ -22,9 +22,9 @@ type Method struct {
 	IsPromoted   bool
 }
 
-// MethodsOf returns none for a pointer, since its methods are listed on the type that it points to.
+// MethodsOf takes a type that isn't an alias.
 func MethodsOf(t types.Type) []Method {
-	if _, isPointer := t.Underlying().(*types.Pointer); isPointer {
+	if !mayHaveMethods(t) {
 		return nil
 	}
 	var methods []Method
@@ -43,6 +43,18 @@ func MethodsOf(t types.Type) []Method {
 		}
 	}
 	return methods
+}
+
+// A pointer's methods are listed on the type that it points to.
+func mayHaveMethods(t types.Type) bool {
+	switch t.Underlying().(type) {
+	case *types.Pointer:
+		return false
+	case *types.Struct, *types.Interface:
+		return true
+	}
+	_, isNamed := t.(*types.Named)
+	return isNamed
 }
 
 // CanBeKey says whether encoding/json can write a map whose keys have this type.
