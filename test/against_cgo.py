@@ -98,7 +98,8 @@ for name, section, *written in zip(feeds, sections, *outputs, strict=True):
     listed = set(re.findall(r"UNAPPROVED +\S*?(\w+) ", section))
     methods, keys = (set(re.findall(form, written[0])) for form in [r"T\d+\.\w+", r'"([A-Z]\w*)":'])
 
-    # The review of a map's key ends at a MarshalJSON, with or without C. That's bug 4 in REVIEWS.md.
+    # The review of a map's key ends at a MarshalJSON, with or without C, though MarshalText writes
+    # the keys. README.md gives that as a limit.
     is_cut_short = name.startswith("Key") and re.search(r"MarshalJSON \S+\n", section)
     if len(set(written)) > 1 or not written[0] or not keys <= listed or not (methods <= named or is_cut_short):
         problems.append(f"{section}\nwas encoded as {written}")
